@@ -1,0 +1,20 @@
+# Notes
+
+## Open questions about the spec
+- **Which pixel format does the studio use?** The spec doesn't say. The library takes 8-bit RGBA or
+  BGRA, and works on the levels as they are, with no gamma conversion. Y'CbCr and 10-bit video have
+  to be converted by the studio's program.
+- **Does the compositor expect premultiplied color?** The library writes it, because that's what
+  subtracting the backdrop's share leaves. Dividing by the alpha afterward could raise the green.
+- **Should clear glass be reported as too similar?** It is, since one frame can't tell clear glass
+  from a pale green product. A shadow on the wall is reported for the same reason.
+
+## Rules that must always hold
+1. A protected pixel stays fully opaque, with exactly its original color.
+2. An unprotected pixel that matches the backdrop at its place becomes fully transparent. So the
+   picture of the empty set vanishes, however unevenly it's lit.
+3. Removing spill never adds green.
+4. Keying a frame in strips gives the same bytes as keying it whole.
+5. A product with no green in it, and unlike the backdrop, stays solid and keeps its color.
+6. Nothing that can be told from the backdrop fades far without being marked as too similar.
+7. A call with the wrong sizes is refused and changes nothing. It never crashes the studio's program.
