@@ -1,0 +1,9 @@
+import ./pixel { Pixel }
+
+pub const wall = rgb(40, 180, 60)
+
+pub fn rgb(red: Int, green: Int, blue: Int) -> Pixel { rgba(red, green, blue, 255) }
+
+pub fn rgba(red: Int, green: Int, blue: Int, alpha: Int) -> Pixel {
+  Pixel { red: u8(red), green: u8(green), blue: u8(blue), alpha: u8(alpha) }
+}

@@ -1,0 +1,130 @@
+// Keys one pixel against the color that the backdrop has behind it.
+//
+// A camera sees `product + share * backdrop`, where the share is how much of the backdrop shows
+// through, or spills onto the product. An unprotected product is taken to have no green tint of its
+// own, so the tint that's seen gives the share. Shares are counted in 255ths.
+
+must not panic
+
+// Red and blue are treated alike, so a BGRA buffer works as it is. Alpha is ignored on the way in.
+// On the way out, the color is premultiplied by it.
+pub data Pixel { red: u8, green: u8, blue: u8, alpha: u8 }
+
+// Every value of each setting is allowed.
+pub data Settings {
+  // A pixel matches the backdrop if no channel differs by more than this many levels. Set it a
+  // little above the camera's noise.
+  tolerance: u8 = 10,
+  // A share of the backdrop up to this, in 255ths, is spill on something solid, which stays opaque.
+  spill_share: u8 = 32,
+  // A pixel that doesn't match the backdrop, and still has this share of it or more, in 255ths, is
+  // too similar to separate.
+  similar_share: u8 = 85,
+}
+
+pub data Keyed { pixel: Pixel, is_too_similar: Bool }
+
+pub const transparent = Pixel { red: 0, green: 0, blue: 0, alpha: 0 }
+
+// A backdrop with less tint than this, such as a gray floor, would give shares that are mostly
+// noise.
+const min_backdrop_tint = 24
+
+// Past the tolerance, a pixel fades in over this many levels, so that noise doesn't make it
+// flicker.
+const fade_levels = 8
+
+// Green that the backdrop's share doesn't explain is spill up to this many levels. Beyond them it's
+// probably the product's own color.
+const max_stray_spill = 32
+
+// How far a pixel's green is above both of its other channels. Yellow and cyan have none.
+pub spec fn tint_of(pixel: Pixel) -> Int { max(0, pixel.green - max(pixel.red, pixel.blue)) }
+
+pub spec fn is_within(a: Pixel, b: Pixel, levels: Int) -> Bool {
+  -levels <= a.red - b.red <= levels
+    and -levels <= a.green - b.green <= levels
+    and -levels <= a.blue - b.blue <= levels
+}
+
+// This has no early return, so that a loop over a row can be vectorized.
+pub inline fn key(seen: Pixel, backdrop: Pixel, is_protected: Bool, settings: Settings) -> Keyed {
+  spec out = result.pixel
+  spec is_match = is_within(seen, backdrop, settings.tolerance)
+
+  claim if is_protected { out == Pixel { ..seen, alpha: 255 } }
+  claim if not is_protected and is_match { out == transparent }
+  claim if is_protected or is_match { not result.is_too_similar }
+
+  // No green is added, either as a level or as a tint.
+  claim out.red <= seen.red and out.green <= seen.green and out.blue <= seen.blue
+  claim is_protected or tint_of(out) == 0
+
+  // A compositor that adds this color to a background can't overflow.
+  claim out.red <= out.alpha and out.green <= out.alpha and out.blue <= out.alpha
+
+  // A product that has no green tint, and is clearly not the backdrop, is left as it is.
+  claim if tint_of(seen) == 0 and not is_within(seen, backdrop, settings.tolerance + 7) {
+    out == Pixel { ..seen, alpha: 255 }
+  }
+
+  // Nothing that can be told from the backdrop fades far without being marked.
+  claim if not is_match and 255 - out.alpha >= settings.similar_share and not is_protected {
+    result.is_too_similar
+  }
+
+  distance = distance_between(seen, backdrop)
+  share = max(share_by_tint(seen, backdrop), share_by_distance(distance, settings.tolerance))
+  red = subtract_share(seen.red, backdrop.red, share)
+  green = subtract_share(seen.green, backdrop.green, share)
+  blue = subtract_share(seen.blue, backdrop.blue, share)
+  green_limit = max(red, blue)
+
+  // A highlight on glass is brighter than its share allows, and premultiplied color can't exceed
+  // its alpha. Raising the alpha keeps the highlight.
+  alpha = max(255 - transparency(share, settings.spill_share), green_limit)
+
+  if is_protected {
+    Keyed { pixel: Pixel { ..seen, alpha: 255 }, is_too_similar: false }
+  } else if distance <= settings.tolerance {
+    Keyed { pixel: transparent, is_too_similar: false }
+  } else {
+    Keyed {
+      pixel: Pixel { red, green: min(green, green_limit), blue, alpha },
+      is_too_similar: (share >= settings.similar_share)
+        | (excess(green, green_limit) > max_stray_spill),
+    }
+  }
+}
+
+// The largest difference in any one channel.
+pub inline fn distance_between(a: Pixel, b: Pixel) -> u8 {
+  max(gap(a.red, b.red), max(gap(a.green, b.green), gap(a.blue, b.blue)))
+}
+
+inline fn share_by_tint(seen: Pixel, backdrop: Pixel) -> u8 {
+  full_tint = tint(backdrop)
+  share = u16(min(tint(seen), full_tint)) * 255 / u16(max(full_tint, 1))
+  if full_tint >= min_backdrop_tint { u8(share) } else { 0 }
+}
+
+inline fn share_by_distance(distance: u8, tolerance: u8) -> u8 {
+  u8(255 - min(u16(excess(distance, tolerance)) * (256 / fade_levels), 255))
+}
+
+// Spill makes nothing transparent. Above it, transparency catches up with the share by twice the
+// spill's share, so that there's no step at the threshold and glass keeps its true value.
+inline fn transparency(share: u8, spill_share: u8) -> u8 {
+  u8(min(u16(share), 2 * u16(excess(share, spill_share))))
+}
+
+// The share is an estimate, so it can ask for more of a channel than the pixel has.
+inline fn subtract_share(level: u8, backdrop_level: u8, share: u8) -> u8 {
+  excess(level, u8((u16(backdrop_level) * u16(share) + 127) / 255))
+}
+
+inline fn tint(pixel: Pixel) -> u8 { excess(pixel.green, max(pixel.red, pixel.blue)) }
+
+inline fn excess(level: u8, limit: u8) -> u8 { max(level, limit) - limit }
+
+inline fn gap(a: u8, b: u8) -> u8 { max(a, b) - min(a, b) }

@@ -1,0 +1,83 @@
+import ./helpers { rgb, rgba, wall }
+
+fn on_wall(seen: Pixel) -> Keyed { key(seen, wall, false, Settings {}) }
+
+fn separated(pixel: Pixel) -> Keyed { Keyed { pixel, is_too_similar: false } }
+
+test "a protected pixel keeps its color, even if that's the wall's" {
+  expect key(rgba(40, 180, 60, 7), wall, true, Settings {}) == separated(wall)
+}
+
+test "the wall vanishes up to the tolerance, and then fades in" {
+  expect on_wall(wall) == separated(transparent)
+  expect on_wall(rgb(50, 170, 70)) == separated(transparent)
+  expect on_wall(rgb(50, 169, 70)) == Keyed { pixel: rgba(15, 12, 18, 32), is_too_similar: true }
+}
+
+test "clothes with no green tint are untouched" {
+  cloth = each(
+    rgb(0, 0, 0),
+    rgb(255, 255, 255),
+    rgb(200, 30, 40),
+    rgb(250, 220, 20),
+    rgb(0, 200, 200),
+    rgb(224, 172, 140),
+  )
+
+  expect on_wall(cloth) == separated(cloth)
+}
+
+test "spill comes off a white shirt, which stays opaque" {
+  // This is a tenth of the wall's light on top of (220, 220, 220).
+  expect on_wall(rgb(224, 238, 226)) == separated(rgb(220, 220, 220))
+}
+
+test "a gray veil gets back its own color and opacity" {
+  gray = each(0, 90, 200, 255)
+  alpha = each(32..=191)
+  own = gray * alpha / 255
+  through = 255 - alpha
+  seen = rgb(own + 40 * through / 255, own + 180 * through / 255, own + 60 * through / 255)
+
+  out = on_wall(seen).pixel
+  expect (Int(out.alpha) - alpha).abs() <= 3
+  expect [out.red, out.green, out.blue].all(level => (Int(level) - own).abs() <= 2)
+}
+
+test "a highlight on glass keeps its brightness" {
+  // This is 70 levels of white on top of the whole wall.
+  expect on_wall(rgb(110, 250, 130)).pixel == rgba(70, 70, 70, 70)
+}
+
+test "green clothes are too similar" {
+  mint = rgb(150, 220, 160)
+  bottle_green = rgb(10, 60, 20)
+  lime = rgb(60, 255, 40)
+  expect on_wall(each(mint, bottle_green, lime)).is_too_similar
+}
+
+test "where the set isn't green, only what matches it vanishes" {
+  floor = rgb(120, 124, 120)
+  expect key(floor, floor, false, Settings {}) == separated(transparent)
+
+  shoe_with_spill = key(rgb(30, 42, 30), floor, false, Settings {})
+  expect shoe_with_spill == separated(rgb(30, 30, 30))
+
+  green_shoe = key(rgb(30, 140, 30), floor, false, Settings {})
+  expect green_shoe == Keyed { pixel: rgb(30, 30, 30), is_too_similar: true }
+}
+
+fn swapped(pixel: Pixel) -> Pixel { Pixel { ..pixel, red: pixel.blue, blue: pixel.red } }
+
+test "BGRA gives what RGBA does" (seen: Pixel, other: Pixel, settings: Settings) {
+  for backdrop in [wall, other] {
+    keyed = key(seen, backdrop, false, settings)
+    expect key(swapped(seen), swapped(backdrop), false, settings)
+      == Keyed { ..keyed, pixel: swapped(keyed.pixel) }
+  }
+}
+
+test "the alpha that comes in is ignored" (seen: Pixel, alpha: u8, is_protected: Bool) {
+  expect key(Pixel { ..seen, alpha }, Pixel { ..wall, alpha }, is_protected, Settings {})
+    == key(seen, wall, is_protected, Settings {})
+}
