@@ -1,8 +1,179 @@
 // Keys a green screen out of studio frames.
+//
+// Make a Keyer from a picture of the empty set, and give it each frame, whole or in strips. Rows
+// run from the top down. A `stride` is the distance from one row of a picture to the next, in
+// pixels. A mask has one byte for each pixel, with no padding.
 
 pub module
 
-import ./pixel
+must not panic
+
+import ./backdrop
+import ./layout { Layout, Length }
+import ./pixel { Keyed }
 
 pub type Pixel = pixel.Pixel
 pub type Settings = pixel.Settings
+
+// Why a call was refused. A refused call changes nothing.
+pub table Problem     | message: Str {
+  empty_plate         | "the plate's width and height have to be at least 1"
+  short_stride        | "the stride is less than the width"
+  wrong_plate_size    | "the plate's buffer doesn't fit its width, height and stride"
+  strip_outside_frame | "the strip's rows aren't all inside the frame"
+  wrong_frame_size    | "the frame's buffer doesn't fit the keyer's width, the rows and the stride"
+  wrong_mask_size     | "the protection mask needs one byte for each pixel"
+  wrong_similar_size  | "the mask of similar pixels needs one byte for each pixel"
+}
+
+export fn describe(problem: Problem) -> Str { problem.message }
+
+export fn default_settings() -> Settings { Settings {} }
+
+// The model of one set. Keying only reads it, so several threads may share one.
+pub type Keyer { width: Length, height: Length, settings: Settings, colors: List<Pixel> }
+  where width >= 1 and colors.size == height * width
+
+// Models the backdrop from `plate`, a picture of the empty set, which isn't needed afterward.
+export fn Keyer.new(
+  plate: [Pixel],
+  width: i32,
+  height: i32,
+  stride: i32,
+  settings: Settings,
+) -> Keyer fails Problem {
+  claim succeeds
+    == (1 <= width <= stride
+      and height >= 1
+      and (height - 1) * stride + width <= plate.size <= height * stride)
+
+  claim if succeeds {
+    result.width == width and result.height == height and result.settings == settings
+  }
+
+  // The empty set matches the backdrop everywhere, so keying it leaves nothing.
+  claim if succeeds {
+    every y in 0..height {
+      every x in 0..width { result.is_backdrop(plate[y * stride + x], x, y) }
+    }
+  }
+
+  if width < 1 or height < 1 { fail :empty_plate }
+  if stride < width { fail :short_stride }
+  shape = Layout { width, rows: height, stride }
+  if not shape.fits(plate.size) { fail :wrong_plate_size }
+
+  Keyer { width, height, settings, colors: backdrop.model(plate, shape, settings.tolerance) }
+}
+
+// Keys `rows` rows in place, starting at row `top` of the frame. Each buffer holds just those rows.
+// A pixel is protected if its byte of `mask` isn't 0. Its byte of `similar` is set to 255 if it's
+// too similar to the backdrop to separate, and otherwise to 0.
+export fn Keyer.key_strip(
+  self,
+  top: i32,
+  rows: i32,
+  edit frame: [Pixel],
+  stride: i32,
+  mask: [u8],
+  edit similar: [u8],
+) fails Problem {
+  claim succeeds
+    == (0 <= top
+      and 0 <= rows
+      and top + rows <= @height
+      and stride >= @width
+      and (if rows == 0 { 0 } else { (rows - 1) * stride + @width }) <= frame.size <= rows * stride
+      and mask.size == rows * @width
+      and similar.size == rows * @width)
+
+  claim never allocates
+  claim if fails { frame == old frame and similar == old similar }
+
+  // What a pixel becomes depends on its own color, place and protection, and not on the strip.
+  claim if succeeds {
+    every y in 0..rows {
+      every x in 0..@width {
+        spec keyed = @keyed_at((old frame)[y * stride + x], x, top + y, mask[y * @width + x])
+        frame[y * stride + x] == keyed.pixel and similar[y * @width + x] == mark(keyed)
+      }
+    }
+  }
+
+  // The padding is left alone.
+  claim if succeeds {
+    every at in 0..frame.size { at % stride < @width or frame[at] == (old frame)[at] }
+  }
+
+  if top < 0 or rows < 0 or rows > @height - top { fail :strip_outside_frame }
+  if stride < @width { fail :short_stride }
+  shape = Layout { width: @width, rows, stride }
+  if not shape.fits(frame.size) { fail :wrong_frame_size }
+  if mask.size != shape.rows * @width { fail :wrong_mask_size }
+  if similar.size != mask.size { fail :wrong_similar_size }
+
+  for y in 0..shape.rows {
+    invariant every done in 0..y {
+      every x in 0..@width {
+        spec keyed =
+          @keyed_at((old frame)[done * stride + x], x, top + done, mask[done * @width + x])
+        frame[done * stride + x] == keyed.pixel and similar[done * @width + x] == mark(keyed)
+      }
+    }
+
+    invariant every at in 0..frame.size {
+      (at < y * stride and at % stride < @width) or frame[at] == (old frame)[at]
+    }
+
+    in_frame = y * shape.stride
+    in_mask = y * @width
+    in_model = (top + y) * @width
+    key_row(
+      edit frame[in_frame..in_frame + @width],
+      @colors[in_model..in_model + @width],
+      mask[in_mask..in_mask + @width],
+      edit similar[in_mask..in_mask + @width],
+      @settings,
+    )
+  }
+}
+
+simd fn key_row(
+  edit row: [Pixel],
+  colors: [Pixel],
+  mask: [u8],
+  edit similar: [u8],
+  settings: Settings,
+) {
+  require colors.size == row.size, mask.size == row.size, similar.size == row.size
+  claim every x in 0..row.size {
+    spec keyed = pixel.key((old row)[x], colors[x], mask[x] != 0, settings)
+    row[x] == keyed.pixel and similar[x] == mark(keyed)
+  }
+
+  for x in 0..row.size {
+    keyed = pixel.key(row[x], colors[x], mask[x] != 0, settings)
+    row[x] = keyed.pixel
+    similar[x] = mark(keyed)
+  }
+}
+
+inline fn mark(keyed: Keyed) -> u8 {
+  claim result == if keyed.is_too_similar { 255 } else { 0 }
+
+  if keyed.is_too_similar { 255 } else { 0 }
+}
+
+// Whether `color` matches the backdrop at this place in the frame.
+spec fn Keyer.is_backdrop(self, color: Pixel, x: Int, y: Int) -> Bool {
+  require 0 <= x < @width, 0 <= y < @height
+
+  pixel.is_within(color, @colors[y * @width + x], @settings.tolerance)
+}
+
+// What `color` becomes at this place in the frame, given its byte of the mask.
+spec fn Keyer.keyed_at(self, color: Pixel, x: Int, y: Int, protection: u8) -> Keyed {
+  require 0 <= x < @width, 0 <= y < @height
+
+  pixel.key(color, @colors[y * @width + x], protection != 0, @settings)
+}

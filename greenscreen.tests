@@ -1,0 +1,123 @@
+import random { Rng }
+import ./helpers { rgb, rgba, wall }
+
+// A set whose light falls off to the left and the top, with a seam and a gray floor.
+fn set_color(x: Int, y: Int) -> Pixel {
+  if y >= 20 { return rgb(120, 124, 120) }
+  light = 100 + 2 * x + 3 * y - if x == 9 { 40 } else { 0 }
+  rgb(light / 4, light, light / 3)
+}
+
+const width = 45
+const height = 24
+
+fn film_set(edit rng: Rng) -> List<Pixel> {
+  List.filled_by(width * height, at => {
+    color = set_color(at % width, at / width)
+    rgb(color.red + rng.below(7) - 3, color.green + rng.below(7) - 3, color.blue + rng.below(7) - 3)
+  })
+}
+
+fn keyer_for(plate: [Pixel]) -> Keyer { Keyer.new(plate, width, height, width, Settings {}) }
+
+fn filled_mask(byte: u8) -> List<u8> { List.filled(width * height, byte) }
+
+// About half of the pixels stay the backdrop's, and the rest get any color.
+fn with_confetti(frame: [Pixel], edit rng: Rng) -> List<Pixel> {
+  frame.map(color => {
+    if rng.below(2) == 0 { return color }
+    rgba(rng.below(256), rng.below(256), rng.below(256), rng.below(256))
+  })
+}
+
+test "a later frame of the empty set vanishes" (seed: u32) {
+  var rng = random.new(seed)
+  keyer = keyer_for(film_set(edit rng))
+  var frame = film_set(edit rng), similar = filled_mask(1)
+  keyer.key_strip(0, height, edit frame, width, filled_mask(0), edit similar)
+  expect frame.all(color => color == pixel.transparent)
+  expect similar == filled_mask(0)
+}
+
+test "the bright corner's green isn't the backdrop in the dark corner" {
+  var rng = random.new(1)
+  keyer = keyer_for(film_set(edit rng))
+  var frame = film_set(edit rng), similar = filled_mask(0)
+  frame[0] = set_color(44, 19)
+  keyer.key_strip(0, height, edit frame, width, filled_mask(0), edit similar)
+  expect frame[0].alpha > 0 and similar[0] == 255
+}
+
+test "any byte but 0 protects a pixel" (protection: u8) {
+  keyer = Keyer.new([wall], 1, 1, 1, Settings {})
+  var frame = [Pixel { ..wall, alpha: 0 }], similar = [u8(9)]
+  keyer.key_strip(0, 1, edit frame, 1, [protection], edit similar)
+  expect frame[0] == if protection == 0 { pixel.transparent } else { wall }
+  expect similar[0] == 0
+}
+
+test "strips in any order give the whole frame's bytes" (seed: u32) {
+  var rng = random.new(seed)
+  keyer = keyer_for(film_set(edit rng))
+  seen = with_confetti(film_set(edit rng), edit rng)
+  mask = List.filled_by(width * height, _ => u8(rng.below(4) / 3))
+
+  var whole = copy seen, whole_similar = filled_mask(1)
+  keyer.key_strip(0, height, edit whole, width, mask, edit whole_similar)
+
+  // Two cuts may fall together, which makes an empty strip.
+  cuts = ([0, height] + List.filled_by(rng.below(30), _ => rng.below(height))).sorted()
+  var strips = List.filled_by(cuts.size - 1, i => (cuts[i], cuts[i + 1]))
+  rng.shuffle(edit strips)
+
+  var frame = copy seen, similar = filled_mask(2)
+  for (top, bottom) in strips {
+    (from, to) = (top * width, bottom * width)
+    keyer.key_strip(
+      i32(top),
+      i32(bottom - top),
+      edit frame[from..to],
+      width,
+      mask[from..to],
+      edit similar[from..to],
+    )
+  }
+
+  expect frame == whole and similar == whole_similar
+}
+
+test "a frame's padding is left alone" {
+  keyer = Keyer.new(List.filled(4, wall), 2, 2, 2, Settings {})
+  var frame = List.filled(each(5, 6), wall), similar = [u8(0); 4]
+  keyer.key_strip(0, 2, edit frame, 3, [0; 4], edit similar)
+  for at, color in frame {
+    expect color == if at % 3 == 2 { wall } else { pixel.transparent }
+  }
+}
+
+test "a plate with the wrong sizes is refused" {
+  plate = List.filled(6, wall)
+  largest = i32.max_value()
+  expect Keyer.new(plate, each(0, -3), 2, 3, Settings {}) fails :empty_plate
+  expect Keyer.new(plate, 3, each(0, -2), 3, Settings {}) fails :empty_plate
+  expect Keyer.new(plate, 3, 2, 2, Settings {}) fails :short_stride
+  expect Keyer.new(plate, 3, each(1, 3), 3, Settings {}) fails :wrong_plate_size
+  expect Keyer.new(plate, largest, largest, largest, Settings {}) fails :wrong_plate_size
+}
+
+test "a strip with the wrong sizes is refused, and nothing changes" {
+  keyer = Keyer.new(List.filled(6, wall), 3, 2, 3, Settings {})
+  var frame = List.filled(6, wall), similar = [u8(9); 6]
+  mask = [u8(0); 6]
+  largest = i32.max_value()
+  for (top, rows) in [(i32(-1), i32(2)), (1, 2), (0, -1), (largest, largest)] {
+    expect keyer.key_strip(top, rows, edit frame, 3, mask, edit similar) fails :strip_outside_frame
+  }
+
+  expect keyer.key_strip(0, 2, edit frame, 2, mask, edit similar) fails :short_stride
+  expect keyer.key_strip(0, 2, edit frame, 4, mask, edit similar) fails :wrong_frame_size
+  expect keyer.key_strip(0, 1, edit frame, 3, mask, edit similar) fails :wrong_frame_size
+  expect keyer.key_strip(0, 2, edit frame, 3, mask[1..], edit similar) fails :wrong_mask_size
+  expect keyer.key_strip(0, 2, edit frame, 3, mask, edit similar[1..]) fails :wrong_similar_size
+  expect frame == List.filled(6, wall) and similar == [9; 6]
+}
