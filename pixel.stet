@@ -87,7 +87,8 @@ pub inline fn key(seen: Pixel, backdrop: Pixel, is_protected: Bool, settings: Se
   if is_protected {
     Keyed { pixel: Pixel { ..seen, alpha: 255 }, is_too_similar: false }
   } else if distance <= settings.tolerance {
-    Keyed { pixel: transparent, is_too_similar: false }
+    // The constant `transparent` would be loaded from memory here, which stops vectorization.
+    Keyed { pixel: Pixel { red: 0, green: 0, blue: 0, alpha: 0 }, is_too_similar: false }
   } else {
     Keyed {
       pixel: Pixel { red, green: min(green, green_limit), blue, alpha },
