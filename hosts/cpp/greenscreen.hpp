@@ -1,0 +1,76 @@
+// A C++20 face for the library's C header. It owns the keyer, and throws when a call is refused.
+#pragma once
+
+#include <cstdint>
+#include <memory>
+#include <span>
+#include <stdexcept>
+#include <string>
+
+// The C types are otherwise hidden, and g++ would warn about each class that holds a Keyer.
+#ifndef STET_HIDES_NOTHING
+#define STET_HIDES_NOTHING
+#endif
+#include "greenscreen.h"
+
+namespace greenscreen {
+
+using Pixel = greenscreen_Pixel;
+using Settings = greenscreen_Settings;
+
+// Start from these and change what you need, since `Settings{}` is all zeros.
+inline Settings default_settings() { return greenscreen_default_settings(); }
+
+// A call had the wrong sizes, and changed nothing.
+class Refused : public std::invalid_argument {
+ public:
+  explicit Refused(greenscreen_Problem why) : std::invalid_argument(message(why)), problem(why) {}
+
+  greenscreen_Problem problem;
+
+ private:
+  static std::string message(greenscreen_Problem why) {
+    greenscreen_Str text = greenscreen_describe(why);
+    return {text.data, text.size};
+  }
+};
+
+// The model of one set. Several threads may use it at once, and its copies share the model.
+// Strides are in pixels. The buffers of one call must not overlap, or the process is aborted.
+class Keyer {
+ public:
+  Keyer(std::span<const Pixel> plate, int width, int height, int stride,
+        const Settings &settings = default_settings())
+      : owner_(make(plate, width, height, stride, settings)) {}
+
+  // Keys `rows` rows in place, starting at row `top`. Each buffer holds just those rows.
+  void key_strip(int top, int rows, std::span<Pixel> strip, int stride,
+                 std::span<const uint8_t> mask, std::span<uint8_t> similar) const {
+    auto done = greenscreen_Keyer_key_strip(&owner_->handle, top, rows, {strip.data(), strip.size()},
+                                            stride, {mask.data(), mask.size()},
+                                            {similar.data(), similar.size()});
+    if (done.kind == greenscreen_NothingOrProblem_failed) throw Refused(done.failed);
+  }
+
+ private:
+  struct Owner {
+    explicit Owner(greenscreen_KeyerOrProblem made) {
+      if (made.kind == greenscreen_KeyerOrProblem_failed) throw Refused(made.failed);
+      handle = made.ok;
+    }
+    Owner(const Owner &) = delete;
+    ~Owner() { greenscreen_drop_Keyer(&handle); }
+
+    greenscreen_Keyer handle;
+  };
+
+  static std::shared_ptr<const Owner> make(std::span<const Pixel> plate, int width, int height,
+                                           int stride, const Settings &settings) {
+    return std::make_shared<Owner>(
+        greenscreen_Keyer_new({plate.data(), plate.size()}, width, height, stride, &settings));
+  }
+
+  std::shared_ptr<const Owner> owner_;
+};
+
+}  // namespace greenscreen

@@ -1,0 +1,138 @@
+// Tests the optimized library from C++, where the vector code and real threads run.
+#include <algorithm>
+#include <cstdio>
+#include <cstdlib>
+#include <cstring>
+#include <random>
+#include <thread>
+#include <vector>
+
+#include "greenscreen.hpp"
+
+using namespace greenscreen;
+
+#define EXPECT(condition) \
+  ((condition) ? void() : (std::printf("line %d: failed: %s\n", __LINE__, #condition), std::exit(1)))
+
+static bool operator==(Pixel a, Pixel b) { return std::memcmp(&a, &b, sizeof a) == 0; }
+
+namespace {
+
+constexpr Pixel wall{40, 180, 60, 255};
+constexpr Pixel transparent{0, 0, 0, 0};
+
+// A noisy plate, and a frame that mixes its colors, colors near them and any colors at all.
+struct Confetti {
+  Confetti(int width, int height, int stride)
+      : plate(size_t(stride) * height), frame(plate.size()), mask(size_t(width) * height) {
+    std::mt19937 rng(width);
+    auto near = [&](int level, int spread) {
+      return uint8_t(std::clamp(level + int(rng() % (2 * spread + 1)) - spread, 0, 255));
+    };
+    for (size_t at = 0; at < plate.size(); at++) {
+      int light = 20 + 220 * int(at % stride) / stride;
+      Pixel color = plate[at] = {near(light / 4, 3), near(light, 3), near(light / 3, 3), 255};
+      int spread = rng() % 3 == 0 ? 255 : rng() % 30;
+      frame[at] = {near(color.red, spread), near(color.green, spread), near(color.blue, spread),
+                   uint8_t(rng())};
+    }
+    for (uint8_t &byte : mask) byte = rng() % 4 == 0 ? uint8_t(rng()) : 0;
+  }
+
+  std::vector<Pixel> plate, frame;
+  std::vector<uint8_t> mask;
+};
+
+void test_the_rules_hold(int width, int height, int stride) {
+  Confetti shot(width, height, stride);
+  Keyer keyer(shot.plate, width, height, stride);
+  std::vector<Pixel> keyed = shot.frame, empty_set = shot.plate;
+  std::vector<uint8_t> similar(shot.mask.size(), 1);
+  keyer.key_strip(0, height, empty_set, stride, std::vector<uint8_t>(shot.mask.size()), similar);
+  keyer.key_strip(0, height, keyed, stride, shot.mask, similar);
+
+  for (size_t at = 0; at < keyed.size(); at++) {
+    size_t x = at % stride, y = at / stride;
+    Pixel seen = shot.frame[at], out = keyed[at];
+    if (x >= size_t(width)) {
+      EXPECT(out == seen);
+    } else if (shot.mask[y * width + x] != 0) {
+      EXPECT((out == Pixel{seen.red, seen.green, seen.blue, 255}) && similar[y * width + x] == 0);
+    } else {
+      EXPECT(out.green <= seen.green && out.green <= std::max(out.red, out.blue));
+      EXPECT(empty_set[at] == transparent);
+    }
+  }
+}
+
+void test_threads_keying_strips_give_the_whole_frames_bytes() {
+  const int width = 1917, height = 1080, stride = 1920, threads = 4, strip_rows = 7;
+  Confetti shot(width, height, stride);
+  Keyer keyer(shot.plate, width, height, stride);
+  std::vector<Pixel> whole = shot.frame;
+  std::vector<uint8_t> whole_similar(shot.mask.size(), 1), similar(shot.mask.size(), 2);
+  keyer.key_strip(0, height, whole, stride, shot.mask, whole_similar);
+
+  std::vector<std::thread> workers;
+  for (int worker = 0; worker < threads; worker++) {
+    workers.emplace_back([&, worker] {
+      for (int top = worker * strip_rows; top < height; top += threads * strip_rows) {
+        int rows = std::min(strip_rows, height - top);
+        keyer.key_strip(top, rows, std::span(shot.frame).subspan(top * stride, rows * stride), stride,
+                        std::span(shot.mask).subspan(top * width, rows * width),
+                        std::span(similar).subspan(top * width, rows * width));
+      }
+    });
+  }
+  for (std::thread &worker : workers) worker.join();
+  EXPECT(shot.frame == whole && similar == whole_similar);
+}
+
+// A frame that's one pixel wide is too narrow for the vector code, so it checks a wide one.
+void test_vector_code_agrees_with_scalar_code(Settings settings) {
+  const int size = 1 << 20;
+  Confetti shot(size, 1, size);
+  std::vector<Pixel> row = shot.frame, column = shot.frame;
+  std::vector<uint8_t> row_similar(size), column_similar(size);
+  Keyer(shot.plate, size, 1, size, settings).key_strip(0, 1, row, size, shot.mask, row_similar);
+  Keyer(shot.plate, 1, size, 1, settings).key_strip(0, size, column, 1, shot.mask, column_similar);
+  EXPECT(row == column && row_similar == column_similar);
+}
+
+template <typename Call>
+bool is_refused(greenscreen_Problem problem, Call call) {
+  try {
+    call();
+  } catch (const Refused &refusal) {
+    return refusal.problem == problem && std::strlen(refusal.what()) > 0;
+  }
+  return false;
+}
+
+void test_wrong_sizes_are_refused() {
+  std::vector<Pixel> frame(6, wall);
+  std::vector<uint8_t> mask(6), similar(6);
+  EXPECT(is_refused(greenscreen_Problem_empty_plate, [&] { Keyer({}, 0, 0, 0); }));
+  EXPECT(is_refused(greenscreen_Problem_wrong_plate_size, [&] { Keyer(frame, 3, 3, 3); }));
+
+  Keyer keyer(frame, 3, 2, 3);
+  EXPECT(is_refused(greenscreen_Problem_strip_outside_frame,
+                    [&] { keyer.key_strip(-1, 2, frame, 3, mask, similar); }));
+  EXPECT(is_refused(greenscreen_Problem_wrong_mask_size,
+                    [&] { keyer.key_strip(0, 2, frame, 3, {}, similar); }));
+  keyer.key_strip(2, 0, {}, 3, {}, {});  // An empty strip is fine, even with null buffers.
+  EXPECT(frame == std::vector<Pixel>(6, wall));
+}
+
+}  // namespace
+
+int main() {
+  for (int width = 1; width <= 70; width++) test_the_rules_hold(width, 5, width + width % 3);
+  test_the_rules_hold(3840, 2160, 3840);
+  test_threads_keying_strips_give_the_whole_frames_bytes();
+  for (Settings settings : {default_settings(), Settings{0, 0, 0}, Settings{3, 200, 255}}) {
+    test_vector_code_agrees_with_scalar_code(settings);
+  }
+  test_wrong_sizes_are_refused();
+  std::puts("The C++ tests passed.");
+}
