@@ -7,11 +7,14 @@
 pub module
 
 must not panic
+must terminate
 
+import ./areas
 import ./backdrop
 import ./layout { Layout, Length }
 import ./pixel { Keyed }
 
+pub type Area = areas.Area
 pub type Pixel = pixel.Pixel
 pub type Settings = pixel.Settings
 
@@ -136,6 +139,33 @@ export fn Keyer.key_strip(
       @settings,
     )
   }
+}
+
+// Returns the areas that are too similar to separate, from the whole frame's `similar` mask, once
+// all of its strips have been keyed. They're rectangles on a grid of 8 pixels, and may overlap.
+export fn Keyer.find_areas(self, similar: [u8]) -> List<Area> fails Problem {
+  claim succeeds == (similar.size == @height * @width)
+  claim if succeeds {
+    every area in result { areas.is_inside(area, @width, @height) }
+  }
+
+  if similar.size != @height * @width { fail :wrong_similar_size }
+  areas.find(similar, @width, @height)
+}
+
+// Keys a whole frame in place, as one strip, and returns the areas that are too similar to
+// separate.
+export fn Keyer.key_frame(
+  self,
+  edit frame: [Pixel],
+  stride: i32,
+  mask: [u8],
+  edit similar: [u8],
+) -> List<Area> fails Problem {
+  claim if fails { frame == old frame and similar == old similar }
+
+  @key_strip(0, i32(@height), edit frame, stride, mask, edit similar)
+  @find_areas(similar)
 }
 
 simd fn key_row(

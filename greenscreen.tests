@@ -86,6 +86,25 @@ test "strips in any order give the whole frame's bytes" (seed: u32) {
   expect frame == whole and similar == whole_similar
 }
 
+test "a green product is reported until it's protected" {
+  var rng = random.new(1)
+  keyer = keyer_for(film_set(edit rng))
+  scarf = rgb(30, 110, 60)
+  var seen = film_set(edit rng), mask = filled_mask(0), similar = filled_mask(0)
+  for y in 0..16 {
+    seen[y * width + 16..y * width + 32].fill(scarf)
+    mask[y * width + 16..y * width + 32].fill(1)
+  }
+
+  var bare = copy seen
+  expect keyer.key_frame(edit bare, width, filled_mask(0), edit similar)
+    == [Area { left: 16, top: 0, width: 16, height: 16 }]
+  expect keyer.key_frame(edit seen, width, mask, edit similar) == []
+  for at, color in seen {
+    expect color == if mask[at] == 1 { scarf } else { pixel.transparent }
+  }
+}
+
 test "a frame's padding is left alone" {
   keyer = Keyer.new(List.filled(4, wall), 2, 2, 2, Settings {})
   var frame = List.filled(each(5, 6), wall), similar = [u8(0); 4]
@@ -119,5 +138,7 @@ test "a strip with the wrong sizes is refused, and nothing changes" {
   expect keyer.key_strip(0, 1, edit frame, 3, mask, edit similar) fails :wrong_frame_size
   expect keyer.key_strip(0, 2, edit frame, 3, mask[1..], edit similar) fails :wrong_mask_size
   expect keyer.key_strip(0, 2, edit frame, 3, mask, edit similar[1..]) fails :wrong_similar_size
+  expect keyer.key_frame(edit frame[3..], 3, mask[3..], edit similar[3..]) fails :wrong_frame_size
+  expect keyer.find_areas(similar[1..]) fails :wrong_similar_size
   expect frame == List.filled(6, wall) and similar == [9; 6]
 }

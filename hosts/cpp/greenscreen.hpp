@@ -6,6 +6,7 @@
 #include <span>
 #include <stdexcept>
 #include <string>
+#include <vector>
 
 // The C types are otherwise hidden, and g++ would warn about each class that holds a Keyer.
 #ifndef STET_HIDES_NOTHING
@@ -15,6 +16,7 @@
 
 namespace greenscreen {
 
+using Area = greenscreen_Area;
 using Pixel = greenscreen_Pixel;
 using Settings = greenscreen_Settings;
 
@@ -43,6 +45,15 @@ class Keyer {
         const Settings &settings = default_settings())
       : owner_(make(plate, width, height, stride, settings)) {}
 
+  // Keys a whole frame in place, and returns the areas that are too similar to separate. A pixel is
+  // protected if its byte of `mask` isn't 0. `similar` gets 255 for each similar pixel, or else 0.
+  std::vector<Area> key_frame(std::span<Pixel> frame, int stride, std::span<const uint8_t> mask,
+                              std::span<uint8_t> similar) const {
+    return take(greenscreen_Keyer_key_frame(&owner_->handle, {frame.data(), frame.size()}, stride,
+                                            {mask.data(), mask.size()},
+                                            {similar.data(), similar.size()}));
+  }
+
   // Keys `rows` rows in place, starting at row `top`. Each buffer holds just those rows.
   void key_strip(int top, int rows, std::span<Pixel> strip, int stride,
                  std::span<const uint8_t> mask, std::span<uint8_t> similar) const {
@@ -50,6 +61,11 @@ class Keyer {
                                             stride, {mask.data(), mask.size()},
                                             {similar.data(), similar.size()});
     if (done.kind == greenscreen_NothingOrProblem_failed) throw Refused(done.failed);
+  }
+
+  // Returns what key_frame would have, from the `similar` bytes of all of a frame's strips.
+  std::vector<Area> find_areas(std::span<const uint8_t> similar) const {
+    return take(greenscreen_Keyer_find_areas(&owner_->handle, {similar.data(), similar.size()}));
   }
 
  private:
@@ -68,6 +84,13 @@ class Keyer {
                                            int stride, const Settings &settings) {
     return std::make_shared<Owner>(
         greenscreen_Keyer_new({plate.data(), plate.size()}, width, height, stride, &settings));
+  }
+
+  static std::vector<Area> take(greenscreen_AreaListOrProblem found) {
+    if (found.kind == greenscreen_AreaListOrProblem_failed) throw Refused(found.failed);
+    std::unique_ptr<greenscreen_AreaList, decltype(&greenscreen_drop_AreaList)> list(
+        &found.ok, greenscreen_drop_AreaList);
+    return std::vector<Area>(list->data, list->data + list->size);
   }
 
   std::shared_ptr<const Owner> owner_;

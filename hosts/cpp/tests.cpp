@@ -15,6 +15,7 @@ using namespace greenscreen;
   ((condition) ? void() : (std::printf("line %d: failed: %s\n", __LINE__, #condition), std::exit(1)))
 
 static bool operator==(Pixel a, Pixel b) { return std::memcmp(&a, &b, sizeof a) == 0; }
+static bool operator==(Area a, Area b) { return std::memcmp(&a, &b, sizeof a) == 0; }
 
 namespace {
 
@@ -71,7 +72,7 @@ void test_threads_keying_strips_give_the_whole_frames_bytes() {
   Keyer keyer(shot.plate, width, height, stride);
   std::vector<Pixel> whole = shot.frame;
   std::vector<uint8_t> whole_similar(shot.mask.size(), 1), similar(shot.mask.size(), 2);
-  keyer.key_strip(0, height, whole, stride, shot.mask, whole_similar);
+  std::vector<Area> areas = keyer.key_frame(whole, stride, shot.mask, whole_similar);
 
   std::vector<std::thread> workers;
   for (int worker = 0; worker < threads; worker++) {
@@ -86,6 +87,7 @@ void test_threads_keying_strips_give_the_whole_frames_bytes() {
   }
   for (std::thread &worker : workers) worker.join();
   EXPECT(shot.frame == whole && similar == whole_similar);
+  EXPECT(!areas.empty() && keyer.find_areas(similar) == areas);
 }
 
 // A frame that's one pixel wide is too narrow for the vector code, so it checks a wide one.
@@ -97,6 +99,15 @@ void test_vector_code_agrees_with_scalar_code(Settings settings) {
   Keyer(shot.plate, size, 1, size, settings).key_strip(0, 1, row, size, shot.mask, row_similar);
   Keyer(shot.plate, 1, size, 1, settings).key_strip(0, size, column, 1, shot.mask, column_similar);
   EXPECT(row == column && row_similar == column_similar);
+}
+
+void test_an_area_may_fill_an_8k_frame() {
+  const int width = 7680, height = 4320;
+  std::vector<Pixel> frame(size_t(width) * height, wall);
+  std::vector<uint8_t> mask(frame.size()), similar(frame.size());
+  Keyer keyer(frame, width, height, width);
+  std::fill(frame.begin(), frame.end(), Pixel{30, 130, 50, 255});
+  EXPECT((keyer.key_frame(frame, width, mask, similar) == std::vector<Area>{{0, 0, width, height}}));
 }
 
 template <typename Call>
@@ -120,6 +131,7 @@ void test_wrong_sizes_are_refused() {
                     [&] { keyer.key_strip(-1, 2, frame, 3, mask, similar); }));
   EXPECT(is_refused(greenscreen_Problem_wrong_mask_size,
                     [&] { keyer.key_strip(0, 2, frame, 3, {}, similar); }));
+  EXPECT(is_refused(greenscreen_Problem_wrong_similar_size, [&] { keyer.find_areas({}); }));
   keyer.key_strip(2, 0, {}, 3, {}, {});  // An empty strip is fine, even with null buffers.
   EXPECT(frame == std::vector<Pixel>(6, wall));
 }
@@ -133,6 +145,7 @@ int main() {
   for (Settings settings : {default_settings(), Settings{0, 0, 0}, Settings{3, 200, 255}}) {
     test_vector_code_agrees_with_scalar_code(settings);
   }
+  test_an_area_may_fill_an_8k_frame();
   test_wrong_sizes_are_refused();
   std::puts("The C++ tests passed.");
 }

@@ -1,0 +1,97 @@
+import random
+
+fn areas_in(width: Length, height: Length, is_marked: fn(Int, Int) -> Bool) -> List<Area> {
+  marks = List.filled_by(
+    width * height,
+    at => u8(if is_marked(at % width, at / width) { 255 } else { 0 }),
+  )
+  find(marks, width, height)
+}
+
+fn area(left: Int, top: Int, width: Int, height: Int) -> Area {
+  Area { left: i32(left), top: i32(top), width: i32(width), height: i32(height) }
+}
+
+test "a clean frame has no areas, and a marked one is a single area" {
+  expect areas_in(21, 13, (_, _) => false) == []
+  expect areas_in(21, 13, (_, _) => true) == [area(0, 0, 21, 13)]
+}
+
+test "a tile counts once it's more than half marked" {
+  expect areas_in(8, 8, (x, y) => y * 8 + x < 32) == []
+  expect areas_in(8, 8, (x, y) => y * 8 + x < 33) == [area(0, 0, 8, 8)]
+}
+
+test "a soft edge isn't an area" {
+  offset = each(0..8)
+  expect areas_in(32, 32, (x, _) => 0 <= x - offset < 3) == []
+  expect areas_in(32, 32, (x, y) => 0 <= x - y - offset < 4) == []
+}
+
+test "a patch of 12 by 12 is found wherever it is" {
+  left = each(0..8)
+  top = each(0..8)
+  expect areas_in(24, 24, (x, y) => 0 <= x - left < 12 and 0 <= y - top < 12).size == 1
+}
+
+test "tiles that touch at a corner are one area, and those with a gap are two" {
+  expect areas_in(16, 16, (x, y) => (x < 8) != (y < 8)) == [area(0, 0, 16, 16)]
+  expect areas_in(24, 16, (x, _) => x / 8 != 1) == [area(0, 0, 8, 16), area(16, 0, 8, 16)]
+}
+
+// Lists the similar tiles, and then spreads the lowest position through each group.
+fn plain_find(marks: [u8], width: Int, height: Int) -> List<Area> {
+  var tiles = List<Area>()
+  for top in 0..height by 8 {
+    for left in 0..width by 8 {
+      tile = area(left, top, min(8, width - left), min(8, height - top))
+      var balance = 0
+      for y in top..top + tile.height {
+        for x in left..left + tile.width {
+          balance += if marks[y * width + x] != 0 { 1 } else { -1 }
+        }
+      }
+
+      if balance > 0 { tiles.push(tile) }
+    }
+  }
+
+  var groups = List.filled_by(tiles.size, i => i)
+  for _ in tiles {
+    for i, a in tiles {
+      for j, b in tiles {
+        if (a.left - b.left).abs() <= 8 and (a.top - b.top).abs() <= 8 {
+          groups[i] = min(groups[i], groups[j])
+        }
+      }
+    }
+  }
+
+  var found = List<Area>()
+  for first, tile in tiles {
+    if groups[first] != first { continue }
+    var left = tile.left, right = tile.left, bottom = tile.top
+    for i, member in tiles {
+      if groups[i] != first { continue }
+      left = min(left, member.left)
+      right = max(right, member.left + member.width)
+      bottom = max(bottom, member.top + member.height)
+    }
+
+    found.push(area(left, tile.top, right - left, bottom - tile.top))
+  }
+
+  found
+}
+
+test "random marks give the areas that a plain search does" (seed: u32) {
+  var rng = random.new(seed)
+  width = 1 + rng.below(70)
+  height = 1 + rng.below(70)
+  percent = 42 + rng.below(12)  // Near a half, tiles fall on both sides of the threshold.
+  marks = List.filled_by(
+    width * height,
+    _ => u8(if rng.below(100) < percent { 1 + rng.below(255) } else { 0 }),
+  )
+  expect find(marks, width, height) == plain_find(marks, width, height)
+}
