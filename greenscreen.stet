@@ -11,8 +11,10 @@ must terminate
 
 import ./areas
 import ./backdrop
-import ./layout { Layout, Length }
+import ./layout { Layout }
 import ./pixel { Keyed }
+
+pub type Length = layout.Length
 
 pub type Area = areas.Area
 pub type Pixel = pixel.Pixel
@@ -34,8 +36,12 @@ export fn describe(problem: Problem) -> Str { problem.message }
 export fn default_settings() -> Settings { Settings {} }
 
 // The model of one set. Keying only reads it, so several threads may share one.
-pub type Keyer { width: Length, height: Length, settings: Settings, colors: List<Pixel> }
-  where width >= 1 and colors.size == height * width
+pub type Keyer {
+  pub readonly width: Length,
+  pub readonly height: Length,
+  pub readonly settings: Settings,
+  colors: List<Pixel>,
+} where width >= 1 and colors.size == height * width
 
 // Models the backdrop from `plate`, a picture of the empty set, which isn't needed afterward.
 export fn Keyer.new(
@@ -57,7 +63,9 @@ export fn Keyer.new(
   // The empty set matches the backdrop everywhere, so keying it leaves nothing.
   claim if succeeds {
     every y in 0..height {
-      every x in 0..width { result.is_backdrop(plate[y * stride + x], x, y) }
+      every x in 0..width {
+        result.is_near_backdrop(plate[y * stride + x], x, y, settings.tolerance)
+      }
     }
   }
 
@@ -194,11 +202,11 @@ inline fn mark(keyed: Keyed) -> u8 {
   if keyed.is_too_similar { 255 } else { 0 }
 }
 
-// Whether `color` matches the backdrop at this place in the frame.
-spec fn Keyer.is_backdrop(self, color: Pixel, x: Int, y: Int) -> Bool {
+// Whether each channel of `color` is within `levels` of the backdrop's, at this place in the frame.
+pub spec fn Keyer.is_near_backdrop(self, color: Pixel, x: Int, y: Int, levels: Int) -> Bool {
   require 0 <= x < @width, 0 <= y < @height
 
-  pixel.is_within(color, @colors[y * @width + x], @settings.tolerance)
+  pixel.is_within(color, @colors[y * @width + x], levels)
 }
 
 // What `color` becomes at this place in the frame, given its byte of the mask.

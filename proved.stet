@@ -1,0 +1,104 @@
+// The rules of NOTES.md, stated about the calls that the studio's program makes. A claim can't call
+// a function that edits its argument, so each rule has a function that makes the calls on copies.
+
+import ./greenscreen { Keyer, Pixel, Settings }
+
+// What a whole frame became.
+pub data Output { frame: List<Pixel>, similar: List<u8> }
+
+// Rules 1, 2, 3, 5 and 6, for each pixel of a frame.
+pub fn keyed_frame(keyer: Keyer, seen: [Pixel], stride: i32, mask: [u8], stale: [u8]) -> Output {
+  claim if succeeds {
+    every y in 0..keyer.height {
+      every x in 0..keyer.width {
+        spec before = seen[y * stride + x]
+        spec after = result.frame[y * stride + x]
+        spec is_marked = result.similar[y * keyer.width + x] == 255
+        spec is_untouched = after == Pixel { ..before, alpha: 255 }
+        spec is_plainly_product = before.green <= max(before.red, before.blue)
+          and not keyer.is_near_backdrop(before, x, y, keyer.settings.tolerance + 7)
+
+        after.green <= before.green
+          and if mask[y * keyer.width + x] != 0 {
+            is_untouched and not is_marked
+          } else if keyer.is_near_backdrop(before, x, y, keyer.settings.tolerance) {
+            after == Pixel { red: 0, green: 0, blue: 0, alpha: 0 } and not is_marked
+          } else {
+            after.green <= max(after.red, after.blue)
+              and (is_untouched or not is_plainly_product)
+              and (is_marked or 255 - after.alpha < keyer.settings.similar_share)
+          }
+      }
+    }
+  }
+
+  var frame = copy seen, similar = copy stale
+  _ = keyer.key_frame(edit frame, stride, mask, edit similar)
+  Output { frame, similar }
+}
+
+// Rule 2: keying the picture of the empty set, with nothing protected, leaves nothing.
+pub fn keyed_plate(
+  plate: [Pixel],
+  width: i32,
+  height: i32,
+  stride: i32,
+  settings: Settings,
+  mask: [u8],
+  stale: [u8],
+) -> Output {
+  require mask.all(byte => byte == 0)
+  claim if succeeds {
+    every y in 0..height {
+      every x in 0..width { result.frame[y * stride + x].alpha == 0 }
+    }
+  }
+
+  keyed_frame(Keyer.new(plate, width, height, stride, settings), plate, stride, mask, stale)
+}
+
+// Rule 4: any strip, keyed by itself, gets the bytes that its rows get in the whole frame.
+pub fn keyed_both_ways(
+  keyer: Keyer,
+  seen: [Pixel],
+  stride: i32,
+  mask: [u8],
+  stale: [u8],
+  top: i32,
+  rows: i32,
+) -> (Output, Output) {
+  require 0 <= top, 1 <= rows, top + rows <= keyer.height, keyer.width <= stride
+  require (keyer.height - 1) * stride + keyer.width <= seen.size <= keyer.height * stride
+  require mask.size == keyer.height * keyer.width, stale.size == mask.size
+  claim succeeds
+
+  claim if succeeds {
+    spec whole = result.0
+    spec strip = result.1
+    every y in 0..rows {
+      every x in 0..keyer.width {
+        strip.frame[y * stride + x] == whole.frame[(top + y) * stride + x]
+          and strip.similar[y * keyer.width + x] == whole.similar[(top + y) * keyer.width + x]
+      }
+    }
+  }
+
+  var frame = copy seen, similar = copy stale
+  _ = keyer.key_frame(edit frame, stride, mask, edit similar)
+
+  first_pixel = Int(top) * stride
+  first_byte = top * keyer.width
+  bytes = rows * keyer.width
+  var strip = copy seen[first_pixel..first_pixel + Int(rows - 1) * stride + keyer.width]
+  var strip_similar = List.filled(bytes, u8(0))
+  keyer.key_strip(
+    top,
+    rows,
+    edit strip,
+    stride,
+    mask[first_byte..first_byte + bytes],
+    edit strip_similar,
+  )
+
+  (Output { frame, similar }, Output { frame: strip, similar: strip_similar })
+}
