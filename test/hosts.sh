@@ -1,5 +1,5 @@
 #!/bin/sh
-# Builds the library for C++, and runs the C++ tests. It runs in the package's folder.
+# Builds the library for C++, and runs the C++ tests and the demo. It runs in the package's folder.
 set -eu
 
 stet build --lib c greenscreen.stet -o dist/c
@@ -11,3 +11,7 @@ compile() {
 
 compile tests
 dist/tests
+
+compile studio
+dist/studio dist/studio.ppm > dist/studio.txt
+grep -qx 'Too similar: 376 by 416 at (1520, 344)' dist/studio.txt  # The unprotected green shirt.

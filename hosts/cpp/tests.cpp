@@ -8,6 +8,7 @@
 #include <vector>
 
 #include "greenscreen.hpp"
+#include "scene.hpp"
 
 using namespace greenscreen;
 
@@ -101,6 +102,35 @@ void test_vector_code_agrees_with_scalar_code(Settings settings) {
   EXPECT(row == column && row_similar == column_similar);
 }
 
+void test_the_demos_scene() {
+  using scene::height, scene::width;
+  const std::vector<Pixel> seen = scene::film(scene::dressed_set, 2);
+  std::vector<Pixel> frame = seen;
+  std::vector<uint8_t> similar(frame.size());
+  Keyer keyer(scene::film(scene::empty_set, 1), width, height, width);
+  std::vector<Area> areas = keyer.key_frame(frame, width, scene::protection_mask(), similar);
+
+  for (int y = 0; y < height; y++) {
+    for (int x = 0; x < width; x++) {
+      Pixel out = frame[y * width + x];
+      if (y < 330 || y > 810) EXPECT(out == transparent);  // The wall, its seam and the floor.
+      if (scene::shirt_depth(x, y, scene::white_shirt) > 10) EXPECT(out.alpha == 255);
+      if (scene::shirt_depth(x, y, scene::red_shirt) > 1) EXPECT(out == seen[y * width + x]);
+    }
+  }
+
+  // The middle of the goblet was drawn 22% opaque, which is 56 of 255.
+  EXPECT(std::abs(frame[470 * width + scene::goblet].alpha - 56) <= 8);
+
+  auto is_reported = [&](int x, int y) {
+    return std::ranges::any_of(areas, [&](Area area) {
+      return area.left <= x && x < area.left + area.width && area.top <= y && y < area.top + area.height;
+    });
+  };
+  EXPECT(is_reported(scene::bare_shirt, 550) && !is_reported(scene::protected_shirt, 550));
+  EXPECT(!is_reported(scene::white_shirt, 550) && !is_reported(scene::red_shirt, 550));
+}
+
 void test_an_area_may_fill_an_8k_frame() {
   const int width = 7680, height = 4320;
   std::vector<Pixel> frame(size_t(width) * height, wall);
@@ -145,6 +175,7 @@ int main() {
   for (Settings settings : {default_settings(), Settings{0, 0, 0}, Settings{3, 200, 255}}) {
     test_vector_code_agrees_with_scalar_code(settings);
   }
+  test_the_demos_scene();
   test_an_area_may_fill_an_8k_frame();
   test_wrong_sizes_are_refused();
   std::puts("The C++ tests passed.");
