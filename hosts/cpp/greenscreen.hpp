@@ -2,6 +2,7 @@
 #pragma once
 
 #include <cstdint>
+#include <functional>
 #include <memory>
 #include <span>
 #include <stdexcept>
@@ -38,7 +39,7 @@ class Refused : public std::invalid_argument {
 };
 
 // The model of one set. Several threads may use it at once, and its copies share the model.
-// Strides are in pixels. The buffers of one call must not overlap, or the process is aborted.
+// Strides are in pixels. A call whose buffers overlap throws std::invalid_argument.
 class Keyer {
  public:
   Keyer(std::span<const Pixel> plate, int width, int height, int stride,
@@ -49,6 +50,7 @@ class Keyer {
   // protected if its byte of `mask` isn't 0. `similar` gets 255 for each similar pixel, or else 0.
   std::vector<Area> key_frame(std::span<Pixel> frame, int stride, std::span<const uint8_t> mask,
                               std::span<uint8_t> similar) const {
+    check_apart(frame, mask, similar);
     return take(greenscreen_Keyer_key_frame(&owner_->handle, {frame.data(), frame.size()}, stride,
                                             {mask.data(), mask.size()},
                                             {similar.data(), similar.size()}));
@@ -57,6 +59,7 @@ class Keyer {
   // Keys `rows` rows in place, starting at row `top`. Each buffer holds just those rows.
   void key_strip(int top, int rows, std::span<Pixel> strip, int stride,
                  std::span<const uint8_t> mask, std::span<uint8_t> similar) const {
+    check_apart(strip, mask, similar);
     auto done = greenscreen_Keyer_key_strip(&owner_->handle, top, rows, {strip.data(), strip.size()},
                                             stride, {mask.data(), mask.size()},
                                             {similar.data(), similar.size()});
@@ -84,6 +87,19 @@ class Keyer {
                                            int stride, const Settings &settings) {
     return std::make_shared<Owner>(
         greenscreen_Keyer_new({plate.data(), plate.size()}, width, height, stride, &settings));
+  }
+
+  // The C header would abort the process instead, as when one buffer is passed for both masks.
+  static void check_apart(std::span<const Pixel> frame, std::span<const uint8_t> mask,
+                          std::span<const uint8_t> similar) {
+    auto overlap = [](auto a, auto b) {
+      std::less<const void *> is_before;
+      return !a.empty() && !b.empty() && is_before(a.data(), b.data() + b.size()) &&
+             is_before(b.data(), a.data() + a.size());
+    };
+    if (overlap(frame, mask) || overlap(frame, similar) || overlap(mask, similar)) {
+      throw std::invalid_argument("the frame and the two masks each need a buffer of their own");
+    }
   }
 
   static std::vector<Area> take(greenscreen_AreaListOrProblem found) {

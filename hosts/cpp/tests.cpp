@@ -166,6 +166,22 @@ void test_wrong_sizes_are_refused() {
   EXPECT(frame == std::vector<Pixel>(6, wall));
 }
 
+void test_overlapping_buffers_throw() {
+  std::vector<Pixel> frame(6, wall);
+  std::vector<uint8_t> bytes(12);
+  Keyer keyer(frame, 3, 2, 3);
+  for (int offset = 0; offset <= 6; offset++) {
+    bool has_thrown = false;
+    try {
+      keyer.key_frame(frame, 3, std::span(bytes).first(6), std::span(bytes).subspan(offset, 6));
+    } catch (const std::invalid_argument &) {
+      has_thrown = true;
+    }
+    EXPECT(has_thrown == (offset < 6));
+    EXPECT(frame[0] == (has_thrown ? wall : transparent));
+  }
+}
+
 }  // namespace
 
 int main() {
@@ -178,5 +194,6 @@ int main() {
   test_the_demos_scene();
   test_an_area_may_fill_an_8k_frame();
   test_wrong_sizes_are_refused();
+  test_overlapping_buffers_throw();
   std::puts("The C++ tests passed.");
 }
