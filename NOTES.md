@@ -18,3 +18,18 @@
 5. A product with no green in it, and unlike the backdrop, stays solid and keeps its color.
 6. Nothing that can be told from the backdrop fades far without being marked as too similar.
 7. A call with the wrong sizes is refused and changes nothing. It never crashes the studio's program.
+
+## Other rules that a user would notice
+- The alpha of the frame and the plate is ignored on the way in.
+- The mask is all or nothing. A protected pixel keeps its spill, and is never marked as too similar.
+- A product that matches the backdrop within the tolerance vanishes with no report, unless it's
+  protected. Nothing in a frame tells it from the wall.
+- Where the empty set isn't green (its green is less than 24 levels above the larger of red and
+  blue), as on a gray floor, what matches it still vanishes. What clearly differs stays opaque, and
+  loses its green tint.
+- A pixel is also too similar if it loses over 32 levels of green that the backdrop's share doesn't
+  explain, as a green shoe on a gray floor does.
+- A highlight on glass is made as opaque as it's bright, so no channel is ever above the alpha.
+- An area is the rectangle around a group of 8 by 8 tiles that touch, each more than half similar. So
+  soft edges and specks are marked in `similar`, but aren't reported as areas.
+- A buffer that's longer than its rows is refused, as a short one is. The last row may lack its padding.
