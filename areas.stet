@@ -24,7 +24,7 @@ pub spec fn is_inside(area: Area, width: Int, height: Int) -> Bool {
 // Returns a rectangle around each group of similar tiles that touch, even at a corner. They're in
 // the reading order of each group's first tile.
 pub fn find(similar: [u8], width: Length, height: Length) -> List<Area> {
-  proved require similar.size == height * width
+  require similar.size == height * width
   claim every area in result { is_inside(area, width, height) }
 
   columns = width.ceil_div(tile_size)
