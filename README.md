@@ -60,7 +60,7 @@ For every frame, mask and setting (proved.stet, and the claims on the exports):
 
 - A protected pixel is fully opaque, with exactly its original color.
 - An unprotected pixel that's within the tolerance of the backdrop's model becomes fully transparent.
-  The picture of the empty set always is, so keying it leaves nothing.
+  The picture of the empty set is always within it, so keying it leaves nothing.
 - No pixel's green goes up, and no unprotected pixel is left with more green than both red and blue.
 - Any strip gets the same bytes as its rows do in the whole frame, in both the frame and `similar`.
 - A pixel with no green tint, and 8 levels or more beyond the tolerance, stays opaque and keeps its color.
@@ -74,5 +74,5 @@ For every frame, mask and setting (proved.stet, and the claims on the exports):
 ## What's only tested
 
 How close the opacity and color of glass are to the truth, how well the model removes noise, and
-which areas the marked pixels are grouped into. So are the C++ header, and keying from several
-threads. All the tests use drawn pictures, and none uses real footage. test/hosts.sh runs those in C++.
+whether the marked pixels are reported as the right areas, or at all. So are the C++ header and keying
+from several threads, by test/hosts.sh. All the tests use drawn pictures, and none uses real footage.

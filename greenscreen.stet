@@ -170,7 +170,21 @@ export fn Keyer.key_frame(
   mask: [u8],
   edit similar: [u8],
 ) -> List<Area> fails Problem {
+  claim succeeds
+    == (stride >= @width
+      and (@height - 1) * stride + @width <= frame.size <= @height * stride
+      and mask.size == @height * @width
+      and similar.size == @height * @width)
+
   claim if fails { frame == old frame and similar == old similar }
+  claim if succeeds {
+    every area in result { areas.is_inside(area, @width, @height) }
+  }
+
+  // The padding is left alone.
+  claim if succeeds {
+    every at in 0..frame.size { at % stride < @width or frame[at] == (old frame)[at] }
+  }
 
   @key_strip(0, i32(@height), edit frame, stride, mask, edit similar)
   @find_areas(similar)

@@ -47,7 +47,11 @@ pub fn keyed_plate(
   mask: [u8],
   stale: [u8],
 ) -> Output {
-  require mask.all(byte => byte == 0)
+  require 1 <= width <= stride,
+    1 <= height,
+    Int(height - 1) * stride + width <= plate.size <= Int(height) * stride
+  require mask.size == Int(height) * width, stale.size == mask.size, mask.all(byte => byte == 0)
+  claim succeeds and result.frame.size == plate.size
   claim if succeeds {
     every y in 0..height {
       every x in 0..width { result.frame[y * stride + x].alpha == 0 }
@@ -71,6 +75,8 @@ pub fn keyed_both_ways(
   require (keyer.height - 1) * stride + keyer.width <= seen.size <= keyer.height * stride
   require mask.size == keyer.height * keyer.width, stale.size == mask.size
   claim succeeds
+    and result.0.frame.size == seen.size
+    and result.1.similar.size == rows * keyer.width
 
   claim if succeeds {
     spec whole = result.0
