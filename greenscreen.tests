@@ -48,6 +48,10 @@ test "the bright corner's green isn't the backdrop in the dark corner" {
   expect frame[0].alpha > 0 and similar[0] == 255
 }
 
+test "the defaults are those in README.md" {
+  expect default_settings() == Settings { tolerance: 10, spill_share: 32, similar_share: 85 }
+}
+
 test "any byte but 0 protects a pixel" (protection: u8) {
   keyer = Keyer.new([wall], 1, 1, 1, Settings {})
   var frame = [Pixel { ..wall, alpha: 0 }], similar = [u8(9)]

@@ -67,6 +67,54 @@ test "where the set isn't green, only what matches it vanishes" {
   expect green_shoe == Keyed { pixel: rgb(30, 30, 30), is_too_similar: true }
 }
 
+test "glass is seen through down to a backdrop with 24 levels of tint" {
+  // This is half of the dim corner's light behind a gray veil.
+  glass = rgb(55, 70, 58)
+  expect key(glass, rgb(10, 40, 16), false, Settings {})
+    == Keyed { pixel: rgba(50, 50, 50, 128), is_too_similar: true }
+  expect key(glass, rgb(10, 39, 16), false, Settings {}) == separated(rgb(55, 58, 58))
+}
+
+test "a product on a gray floor is reported once it loses over 32 levels of green" {
+  green = each(30..=255)
+  expect key(rgb(30, green, 30), rgb(120, 124, 120), false, Settings {})
+    == Keyed { pixel: rgb(30, 30, 30), is_too_similar: green > 62 }
+}
+
+// The wall's tint is 120, so each 8 levels of tint are 17/255 of the wall.
+fn gray_with_tint(levels: Int) -> Pixel { rgb(100, 100 + levels, 100) }
+
+test "by default, spill is solid up to an eighth of the wall, and unreported up to a third" {
+  levels = each(0..=120)
+  keyed = on_wall(gray_with_tint(levels))
+  expect (keyed.pixel.alpha == 255) == (levels < 16)
+  expect keyed.is_too_similar == (levels >= 40)
+}
+
+test "the tolerance sets what vanishes" {
+  tolerance = each(0, 10, 40)
+  settings = Settings { tolerance: u8(tolerance) }
+  expect key(rgb(40, 180 - tolerance, 60), wall, false, settings) == separated(transparent)
+  expect key(rgb(40, 179 - tolerance, 60), wall, false, settings).pixel.alpha > 0
+}
+
+test "spill_share sets where transparency starts" {
+  // This has 68/255 of the wall.
+  seen = gray_with_tint(32)
+  for (spill_share, alpha) in [(0, 187), (34, 187), (35, 189), (67, 253), (68, 255), (255, 255)] {
+    expect key(seen, wall, false, Settings { spill_share: u8(spill_share) }).pixel
+      == rgba(89, 84, 84, alpha)
+  }
+}
+
+test "similar_share sets what's reported, and leaves the picture alone" {
+  // This has 170/255 of the wall.
+  seen = gray_with_tint(80)
+  similar_share = each(0..=255)
+  expect key(seen, wall, false, Settings { similar_share: u8(similar_share) })
+    == Keyed { pixel: rgba(73, 60, 60, 85), is_too_similar: similar_share <= 170 }
+}
+
 fn swapped(pixel: Pixel) -> Pixel { Pixel { ..pixel, red: pixel.blue, blue: pixel.red } }
 
 test "BGRA gives what RGBA does" (seen: Pixel, other: Pixel, settings: Settings) {
