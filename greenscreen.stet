@@ -216,16 +216,23 @@ inline fn mark(keyed: Keyed) -> u8 {
   if keyed.is_too_similar { 255 } else { 0 }
 }
 
+// The model's color at this place in the frame.
+pub spec fn Keyer.backdrop_at(self, x: Int, y: Int) -> Pixel {
+  require 0 <= x < @width, 0 <= y < @height
+
+  @colors[y * @width + x]
+}
+
 // Whether each channel of `color` is within `levels` of the backdrop's, at this place in the frame.
 pub spec fn Keyer.is_near_backdrop(self, color: Pixel, x: Int, y: Int, levels: Int) -> Bool {
   require 0 <= x < @width, 0 <= y < @height
 
-  pixel.is_within(color, @colors[y * @width + x], levels)
+  pixel.is_within(color, @backdrop_at(x, y), levels)
 }
 
 // What `color` becomes at this place in the frame, given its byte of the mask.
 spec fn Keyer.keyed_at(self, color: Pixel, x: Int, y: Int, protection: u8) -> Keyed {
   require 0 <= x < @width, 0 <= y < @height
 
-  pixel.key(color, @colors[y * @width + x], protection != 0, @settings)
+  pixel.key(color, @backdrop_at(x, y), protection != 0, @settings)
 }

@@ -47,6 +47,47 @@ pub spec fn is_within(a: Pixel, b: Pixel, levels: Int) -> Bool {
     and -levels <= a.blue - b.blue <= levels
 }
 
+spec fn distance_of(a: Pixel, b: Pixel) -> Int {
+  max((Int(a.red) - b.red).abs(), max((Int(a.green) - b.green).abs(), (Int(a.blue) - b.blue).abs()))
+}
+
+// The next four functions state the keying rule for claims. They spell out their own numbers, so
+// that a change to a constant above is caught.
+
+// How much of the backdrop is in a pixel that doesn't match it. That's its part of the backdrop's
+// tint, or more if it's only just past the tolerance.
+pub spec fn share_of(seen: Pixel, backdrop: Pixel, tolerance: Int) -> Int {
+  max(tint_share_of(seen, backdrop), 255 - 32 * max(distance_of(seen, backdrop) - tolerance, 0))
+}
+
+pub spec fn tint_share_of(seen: Pixel, backdrop: Pixel) -> Int {
+  if tint_of(backdrop) < 24 { return 0 }
+  if tint_of(seen) >= tint_of(backdrop) { 255 } else { 255 * tint_of(seen) / tint_of(backdrop) }
+}
+
+// This share of a level of the backdrop, to the nearest level.
+pub spec fn part_of(level: Int, share: Int) -> Int { (level * share + 127) / 255 }
+
+// Whether `keyed` is what an unprotected pixel that doesn't match the backdrop has to become.
+pub spec fn is_separated(keyed: Keyed, seen: Pixel, backdrop: Pixel, settings: Settings) -> Bool {
+  out = keyed.pixel
+  share = share_of(seen, backdrop, settings.tolerance)
+  green_left = max(seen.green - part_of(backdrop.green, share), 0)
+  opacity = if share <= settings.spill_share {
+    255
+  } else if share >= 2 * settings.spill_share {
+    255 - share
+  } else {
+    255 - 2 * (share - settings.spill_share)
+  }
+
+  out.red == max(seen.red - part_of(backdrop.red, share), 0)
+    and out.blue == max(seen.blue - part_of(backdrop.blue, share), 0)
+    and out.green == min(green_left, max(out.red, out.blue))
+    and out.alpha == max(opacity, max(out.red, out.blue))
+    and keyed.is_too_similar == (share >= settings.similar_share or green_left - out.green > 32)
+}
+
 // This has no early return, so that a loop over a row can be vectorized.
 pub inline fn key(seen: Pixel, backdrop: Pixel, is_protected: Bool, settings: Settings) -> Keyed {
   spec out = result.pixel
@@ -55,6 +96,7 @@ pub inline fn key(seen: Pixel, backdrop: Pixel, is_protected: Bool, settings: Se
   claim if is_protected { out == Pixel { ..seen, alpha: 255 } }
   claim if not is_protected and is_match { out == transparent }
   claim if is_protected or is_match { not result.is_too_similar }
+  claim if not is_protected and not is_match { is_separated(result, seen, backdrop, settings) }
 
   // No green is added, either as a level or as a tint.
   claim out.red <= seen.red and out.green <= seen.green and out.blue <= seen.blue

@@ -2,6 +2,7 @@
 // a function that edits its argument, so each rule has a function that makes the calls on copies.
 
 import ./greenscreen { Keyer, Pixel, Settings }
+import ./pixel { Keyed, is_separated }
 
 // What a whole frame became.
 pub data Output { frame: List<Pixel>, similar: List<u8> }
@@ -28,6 +29,22 @@ pub fn keyed_frame(keyer: Keyer, seen: [Pixel], stride: i32, mask: [u8], stale: 
               and (is_untouched or not is_plainly_product)
               and (is_marked or 255 - after.alpha < keyer.settings.similar_share)
           }
+      }
+    }
+  }
+
+  // Every other pixel loses the backdrop's share, and is marked exactly when the rule says so.
+  claim if succeeds {
+    every y in 0..keyer.height {
+      every x in 0..keyer.width {
+        spec before = seen[y * stride + x]
+        spec byte = result.similar[y * keyer.width + x]
+        spec keyed = Keyed { pixel: result.frame[y * stride + x], is_too_similar: byte == 255 }
+
+        (byte == 0 or byte == 255)
+          and (mask[y * keyer.width + x] != 0
+            or keyer.is_near_backdrop(before, x, y, keyer.settings.tolerance)
+            or is_separated(keyed, before, keyer.backdrop_at(x, y), keyer.settings))
       }
     }
   }
