@@ -105,9 +105,11 @@ pub inline fn key(seen: Pixel, backdrop: Pixel, is_protected: Bool, settings: Se
   // A compositor that adds this color to a background can't overflow.
   claim out.red <= out.alpha and out.green <= out.alpha and out.blue <= out.alpha
 
-  // A product that has no green tint, and is clearly not the backdrop, is left as it is.
+  // A product that has no green tint, and is clearly not the backdrop, is left as it is. Only a
+  // `similar_share` of 0, which marks everything, marks it.
   claim if tint_of(seen) == 0 and not is_within(seen, backdrop, settings.tolerance + 7) {
     out == Pixel { ..seen, alpha: 255 }
+      and (settings.similar_share == 0 or not result.is_too_similar)
   }
 
   // Nothing that can be told from the backdrop fades far without being marked.

@@ -1,0 +1,136 @@
+// What the studio needs from a keyed pixel, stated from the light that reaches the camera.
+//
+// `pixel.is_separated` restates the keying rule, and would share a mistake in it, so no claim here
+// mentions it. Those about glass and spill build a pixel from a known product, and get it back.
+
+import ./pixel { Pixel, Settings, is_within, key, part_of, share_of, tint_of }
+
+// Whether the camera would see this, to the nearest level, where a product gives off `gray` in each
+// channel and `share` 255ths of the backdrop are added to it.
+pub spec fn is_gray_over(seen: Pixel, gray: Int, backdrop: Pixel, share: Int) -> Bool {
+  -128 < 255 * (seen.red - gray) - backdrop.red * share < 128
+    and -128 < 255 * (seen.green - gray) - backdrop.green * share < 128
+    and -128 < 255 * (seen.blue - gray) - backdrop.blue * share < 128
+}
+
+// One level of tint is worth this many 255ths of the backdrop, rounded up. It's 3 on a wall with a
+// tint of 120, and 11 on the dimmest one that counts as green.
+pub spec fn margin_on(backdrop: Pixel) -> Int { 255.ceil_div(max(tint_of(backdrop), 1)) }
+
+// Whether the backdrop is green, and the pixel is past the levels over which it would fade in.
+pub spec fn stands_out_on_green(seen: Pixel, backdrop: Pixel, settings: Settings) -> Bool {
+  tint_of(backdrop) >= 24 and not is_within(seen, backdrop, settings.tolerance + 7)
+}
+
+pub proof fn gray_is_recovered(
+  seen: Pixel,
+  gray: u8,
+  backdrop: Pixel,
+  share: u8,
+  settings: Settings,
+) {
+  require is_gray_over(seen, gray, backdrop, share), stands_out_on_green(seen, backdrop, settings)
+
+  spec keyed = key(seen, backdrop, false, settings)
+  spec margin = margin_on(backdrop)
+
+  // The backdrop's light comes off, and the product's own stays.
+  claim is_within(keyed.pixel, Pixel { red: gray, green: gray, blue: gray, alpha: 255 }, margin)
+
+  // Glass is as opaque as it really is. A brighter gray than this would be a highlight.
+  claim if share - margin >= 2 * settings.spill_share and gray <= 255 - share {
+    -margin <= keyed.pixel.alpha - (255 - share) <= margin
+  }
+
+  // Spill makes no hole in a product, and raises no false alarm.
+  claim if share + margin <= settings.spill_share { keyed.pixel.alpha == 255 }
+  claim if share + margin < settings.similar_share { not keyed.is_too_similar }
+
+  spec estimate = share_of(seen, backdrop, settings.tolerance)
+  share_is_close(seen, gray, backdrop, share, settings)
+  part_is_close(backdrop.red, share, estimate, margin)
+  part_is_close(backdrop.green, share, estimate, margin)
+  part_is_close(backdrop.blue, share, estimate, margin)
+  prove seen.red == gray + part_of(backdrop.red, share)
+  prove seen.green == gray + part_of(backdrop.green, share)
+  prove seen.blue == gray + part_of(backdrop.blue, share)
+  prove pixel.is_separated(keyed, seen, backdrop, settings)
+  prove margin <= 11
+}
+
+proof fn share_is_close(seen: Pixel, gray: u8, backdrop: Pixel, share: u8, settings: Settings) {
+  require is_gray_over(seen, gray, backdrop, share), stands_out_on_green(seen, backdrop, settings)
+
+  spec estimate = share_of(seen, backdrop, settings.tolerance)
+  claim -margin_on(backdrop) <= estimate - share <= margin_on(backdrop)
+  claim 0 <= estimate <= 255
+
+  prove estimate == pixel.tint_share_of(seen, backdrop)
+  prove if backdrop.red <= backdrop.blue { seen.red <= seen.blue } else { seen.blue <= seen.red }
+  prove -255 < 255 * tint_of(seen) - tint_of(backdrop) * share < 255
+  prove margin_on(backdrop) * tint_of(backdrop) >= 255
+}
+
+proof fn part_is_close(level: u8, a: Int, b: Int, margin: Int) {
+  require 0 <= a, 0 <= b, -margin <= a - b <= margin
+  claim -margin <= part_of(level, a) - part_of(level, b) <= margin
+}
+
+// With the defaults, light spill is never reported, on any green wall.
+pub proof fn a_quarter_of_the_wall_is_not_reported(
+  seen: Pixel,
+  gray: u8,
+  backdrop: Pixel,
+  share: u8,
+) {
+  require is_gray_over(seen, gray, backdrop, share), share <= 64
+  require stands_out_on_green(seen, backdrop, Settings {})
+
+  claim not key(seen, backdrop, false, Settings {}).is_too_similar
+
+  gray_is_recovered(seen, gray, backdrop, share, Settings {})
+}
+
+// With the defaults, a product that isn't reported is still mostly there, and keeps most of its
+// color. The backdrop may be any color.
+pub proof fn no_product_is_spoiled_silently(seen: Pixel, backdrop: Pixel) {
+  spec keyed = key(seen, backdrop, false, Settings {})
+  spec out = keyed.pixel
+
+  claim if not keyed.is_too_similar and not is_within(seen, backdrop, 10) {
+    3 * out.alpha > 2 * 255
+      and 3 * (seen.red - out.red) <= backdrop.red + 1
+      and 3 * (seen.blue - out.blue) <= backdrop.blue + 1
+      and 3 * (seen.green - out.green - 32) <= backdrop.green + 1
+  }
+}
+
+// Nothing shows through a product on a gray floor. It only loses its tint, and a green one is
+// reported, whatever the settings.
+pub proof fn a_floor_makes_no_holes(seen: Pixel, floor: Pixel, settings: Settings) {
+  require tint_of(floor) < 24, not is_within(seen, floor, settings.tolerance + 7)
+
+  spec keyed = key(seen, floor, false, settings)
+
+  claim keyed.pixel
+    == Pixel { ..seen, green: min(seen.green, max(seen.red, seen.blue)), alpha: 255 }
+  claim if settings.similar_share > 0 { keyed.is_too_similar == (tint_of(seen) > 32) }
+}
+
+// Raising `spill_share` can only make a pixel more solid, and raising `similar_share` can only take
+// its mark away. Neither changes anything else.
+pub proof fn the_shares_are_independent(
+  seen: Pixel,
+  backdrop: Pixel,
+  low: Settings,
+  high: Settings,
+) {
+  require low.tolerance == high.tolerance
+
+  spec a = key(seen, backdrop, false, low)
+  spec b = key(seen, backdrop, false, high)
+
+  claim is_within(a.pixel, b.pixel, 0)
+  claim if low.spill_share <= high.spill_share { a.pixel.alpha <= b.pixel.alpha }
+  claim if low.similar_share <= high.similar_share and b.is_too_similar { a.is_too_similar }
+}
