@@ -18,6 +18,7 @@
 5. A product with no green in it, and unlike the backdrop, stays solid and keeps its color.
 6. Nothing that can be told from the backdrop fades far without being marked as too similar.
 7. A call with the wrong sizes is refused and changes nothing. It never crashes the studio's program.
+8. Wherever a patch of 12 by 12 pixels is marked, an area is reported.
 
 ## Other rules that a user would notice
 - The alpha of the frame and the plate is ignored on the way in.

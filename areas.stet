@@ -5,6 +5,8 @@
 
 must not panic
 
+part proofs/areas
+
 import ./layout { Length }
 
 // A rectangle of the frame, in pixels.
@@ -21,17 +23,55 @@ pub spec fn is_inside(area: Area, width: Int, height: Int) -> Bool {
     and 0 <= area.top < area.top + area.height <= height
 }
 
+// How many pixels are marked in column `x`, from row `top` up to `bottom`.
+spec fn marks_in_column(similar: [u8], width: Int, x: Int, top: Int, bottom: Int) -> Int {
+  range_list(top, bottom).count(y => (similar.get(y * width + x) else 0) != 0)
+}
+
+// Whether more than half of a tile's pixels are marked.
+pub spec fn is_similar_tile(similar: [u8], width: Int, height: Int, column: Int, row: Int) -> Bool {
+  (left, right) = (8 * column, min(8 * column + 8, width))
+  (top, bottom) = (8 * row, min(8 * row + 8, height))
+  2 * range_list(left, right).sum(x => marks_in_column(similar, width, x, top, bottom))
+    > (right - left) * (bottom - top)
+}
+
+pub spec fn has_tile(area: Area, width: Int, height: Int, column: Int, row: Int) -> Bool {
+  area.left <= 8 * column
+    and min(8 * column + 8, width) <= area.left + area.width
+    and area.top <= 8 * row
+    and min(8 * row + 8, height) <= area.top + area.height
+}
+
+// Whether each similar tile lies within one of these areas.
+pub spec fn misses_nothing(found: [Area], similar: [u8], width: Int, height: Int) -> Bool {
+  every row in 0..height.ceil_div(8) {
+    every column in 0..width.ceil_div(8) {
+      if is_similar_tile(similar, width, height, column, row) {
+        any area in found { has_tile(area, width, height, column, row) }
+      }
+    }
+  }
+}
+
 // Returns a rectangle around each group of similar tiles that touch, even at a corner. They're in
 // the reading order of each group's first tile.
 pub fn find(similar: [u8], width: Length, height: Length) -> List<Area> {
   require similar.size == height * width
   claim every area in result { is_inside(area, width, height) }
+  claim misses_nothing(result, similar, width, height)
 
   columns = width.ceil_div(tile_size)
   rows = height.ceil_div(tile_size)
   var tiles = similar_tiles(similar, width, height), found = List<Area>()
   for row in 0..rows {
+    invariant every at in 0..row * columns { not tiles[at] }
+    invariant has_cleared_tiles(found, tiles, similar, width, height)
+
     for column in 0..columns {
+      invariant every at in 0..row * columns + column { not tiles[at] }
+      invariant has_cleared_tiles(found, tiles, similar, width, height)
+
       if not tiles[row * columns + column] { continue }
       bounds = remove_group(edit tiles, columns, rows, column, row)
       found.push(Area {
@@ -51,21 +91,44 @@ pub fn find(similar: [u8], width: Length, height: Length) -> List<Area> {
 fn similar_tiles(similar: [u8], width: Length, height: Length) -> List<Bool> {
   proved require similar.size == height * width
   claim result.size == height.ceil_div(tile_size) * width.ceil_div(tile_size)
+  claim every row in 0..height.ceil_div(8) {
+    every column in 0..width.ceil_div(8) {
+      result[row * width.ceil_div(8) + column]
+        == is_similar_tile(similar, width, height, column, row)
+    }
+  }
 
   columns = width.ceil_div(tile_size)
   rows = height.ceil_div(tile_size)
   var tiles = List.filled(rows * columns, false), counts = List.filled(width, u8(0))
   for row in 0..rows {
+    invariant every r in 0..row {
+      every c in 0..columns {
+        tiles[r * columns + c] == is_similar_tile(similar, width, height, c, r)
+      }
+    }
+
     top = row * tile_size
     bottom = min(top + tile_size, height)
     counts.fill(0)
     for y in top..bottom {
       invariant every count in counts { count <= y - top }
+      invariant every x in 0..width { counts[x] == marks_in_column(similar, width, x, top, y) }
 
       count_marks(similar[y * width..y * width + width], edit counts)
     }
 
     for column in 0..columns {
+      invariant every r in 0..row {
+        every c in 0..columns {
+          tiles[r * columns + c] == is_similar_tile(similar, width, height, c, r)
+        }
+      }
+
+      invariant every c in 0..column {
+        tiles[row * columns + c] == is_similar_tile(similar, width, height, c, row)
+      }
+
       in_tile = counts[column * tile_size..min((column + 1) * tile_size, width)]
       tiles[row * columns + column] =
         2 * in_tile.sum(count => Int(count)) > in_tile.size * (bottom - top)
@@ -79,7 +142,7 @@ fn similar_tiles(similar: [u8], width: Length, height: Length) -> List<Bool> {
 simd fn count_marks(marks: [u8], edit counts: [u8]) {
   require counts.size == marks.size
   proved require every count in counts { count < 255 }
-  claim every x in 0..counts.size { counts[x] <= (old counts)[x] + 1 }
+  claim every x in 0..counts.size { counts[x] == (old counts)[x] + min(marks[x], 1) }
 
   for x in 0..marks.size { counts[x] += min(marks[x], 1) }
 }
@@ -95,15 +158,25 @@ fn remove_group(
 ) -> Bounds {
   proved require tiles.size == rows * columns and column < columns and row < rows
   claim result.left <= result.right < columns and result.top <= result.bottom < rows
+  claim not tiles[row * columns + column]
+  claim is_cleared_within(result, old tiles, tiles, columns, rows)
 
   var bounds = Bounds { left: column, top: row, right: column, bottom: row }
   var waiting: List<(Length, Length)> = [(column, row)]
   tiles[row * columns + column] = false
   while waiting.pop() is some((x, y)) {
     decreases waiting.size + tiles.count(is_similar => is_similar)
+    invariant not tiles[row * columns + column]
+    invariant is_cleared_within(bounds, old tiles, tiles, columns, rows)
 
     for near_y in max(y - 1, 0)..min(y + 2, rows) {
+      invariant not tiles[row * columns + column]
+      invariant is_cleared_within(bounds, old tiles, tiles, columns, rows)
+
       for near_x in max(x - 1, 0)..min(x + 2, columns) {
+        invariant not tiles[row * columns + column]
+        invariant is_cleared_within(bounds, old tiles, tiles, columns, rows)
+
         if not tiles[near_y * columns + near_x] { continue }
         tiles[near_y * columns + near_x] = false
         waiting.push((near_x, near_y))

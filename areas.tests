@@ -95,3 +95,8 @@ test "random marks give the areas that a plain search does" (seed: u32) {
   )
   expect find(marks, width, height) == plain_find(marks, width, height)
 }
+
+test "every area is reported, however many there are" {
+  found = areas_in(640, 480, (x, y) => x % 16 < 8 and y % 16 < 8)
+  expect found == List.filled_by(40 * 30, at => area(at % 40 * 16, at / 40 * 16, 8, 8))
+}

@@ -157,6 +157,8 @@ export fn Keyer.find_areas(self, similar: [u8]) -> List<Area> fails Problem {
     every area in result { areas.is_inside(area, @width, @height) }
   }
 
+  claim if succeeds { areas.misses_nothing(result, similar, @width, @height) }
+
   if similar.size != @height * @width { fail :wrong_similar_size }
   areas.find(similar, @width, @height)
 }
@@ -180,6 +182,8 @@ export fn Keyer.key_frame(
   claim if succeeds {
     every area in result { areas.is_inside(area, @width, @height) }
   }
+
+  claim if succeeds { areas.misses_nothing(result, similar, @width, @height) }
 
   // The padding is left alone.
   claim if succeeds {

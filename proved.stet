@@ -1,7 +1,8 @@
 // The rules of NOTES.md, stated about the calls that the studio's program makes. A claim can't call
 // a function that edits its argument, so each rule has a function that makes the calls on copies.
 
-import ./greenscreen { Keyer, Pixel, Settings }
+import ./areas
+import ./greenscreen { Area, Keyer, Length, Pixel, Settings }
 import ./pixel { Keyed, is_separated }
 
 // What a whole frame became.
@@ -124,4 +125,26 @@ pub fn keyed_both_ways(
   )
 
   (Output { frame, similar }, Output { frame: strip, similar: strip_similar })
+}
+
+// Rule 8: wherever a patch of 12 by 12 pixels is marked, the report has an area on it.
+pub proof fn a_patch_is_reported(
+  found: [Area],
+  similar: [u8],
+  width: Length,
+  height: Length,
+  left: Length,
+  top: Length,
+) {
+  require similar.size == height * width, areas.misses_nothing(found, similar, width, height)
+  require left + 12 <= width, top + 12 <= height
+  require every y in top..top + 12 {
+    every x in left..left + 12 { similar[y * width + x] != 0 }
+  }
+
+  claim any area in found {
+    area.left <= left + 6 < area.left + area.width and area.top <= top + 6 < area.top + area.height
+  }
+
+  areas.a_patch_fills_a_tile(similar, width, height, left, top)
 }

@@ -1,0 +1,92 @@
+// The terms of the invariants in areas.stet, and its lemmas.
+
+part of areas
+
+// Whether each similar tile that's gone from `tiles` lies within one of these areas.
+spec fn has_cleared_tiles(
+  found: [Area],
+  tiles: [Bool],
+  similar: [u8],
+  width: Int,
+  height: Int,
+) -> Bool {
+  require width >= 0, height >= 0, tiles.size == height.ceil_div(8) * width.ceil_div(8)
+
+  every row in 0..height.ceil_div(8) {
+    every column in 0..width.ceil_div(8) {
+      if is_similar_tile(similar, width, height, column, row)
+          and not tiles[row * width.ceil_div(8) + column] {
+        any area in found { has_tile(area, width, height, column, row) }
+      }
+    }
+  }
+}
+
+spec fn Bounds.has(self, x: Int, y: Int) -> Bool { @left <= x <= @right and @top <= y <= @bottom }
+
+// Whether `after` is `before` with some of the tiles inside these bounds cleared.
+spec fn is_cleared_within(
+  bounds: Bounds,
+  before: [Bool],
+  after: [Bool],
+  columns: Length,
+  rows: Length,
+) -> Bool {
+  require before.size == rows * columns, after.size == before.size
+
+  (every at in 0..after.size { before[at] or not after[at] }) and every y in 0..rows {
+    every x in 0..columns {
+      bounds.has(x, y) or after[y * columns + x] == before[y * columns + x]
+    }
+  }
+}
+
+// The tile at the middle of a patch of 12 by 12 has at least 6 of its columns and 6 of its rows.
+pub proof fn a_patch_fills_a_tile(
+  similar: [u8],
+  width: Length,
+  height: Length,
+  left: Length,
+  top: Length,
+) {
+  require similar.size == height * width, left + 12 <= width, top + 12 <= height
+  require every y in top..top + 12 {
+    every x in left..left + 12 { similar[y * width + x] != 0 }
+  }
+
+  spec column = (left + 6) / 8
+  spec row = (top + 6) / 8
+  claim is_similar_tile(similar, width, height, column, row)
+
+  spec from = max(left, 8 * column)
+  spec right = min(8 * column + 8, width)
+  spec bottom = min(8 * row + 8, height)
+  prove every x in from..from + 6 { marks_in_column(similar, width, x, 8 * row, bottom) >= 6 } by {
+    a_run_is_counted(similar, width, x, 8 * row, bottom, max(top, 8 * row))
+  }
+
+  range_list_join(8 * column, from, right)
+  range_list_join(from, from + 6, right)
+  sum_bounds(
+    range_list(from, from + 6),
+    x => marks_in_column(similar, width, x, 8 * row, bottom),
+    6,
+    8,
+  )
+  prove range_list(8 * column, from).sum(x => marks_in_column(similar, width, x, 8 * row, bottom))
+    >= 0
+  prove range_list(from + 6, right).sum(x => marks_in_column(similar, width, x, 8 * row, bottom))
+    >= 0
+  prove range_list(8 * column, right).sum(x => marks_in_column(similar, width, x, 8 * row, bottom))
+    >= 36
+}
+
+proof fn a_run_is_counted(similar: [u8], width: Int, x: Int, top: Int, bottom: Int, from: Int) {
+  require top <= from, from + 6 <= bottom
+  require every y in from..from + 6 { (similar.get(y * width + x) else 0) != 0 }
+  claim marks_in_column(similar, width, x, top, bottom) >= 6
+
+  range_list_join(top, from, bottom)
+  range_list_join(from, from + 6, bottom)
+  prove marks_in_column(similar, width, x, from, from + 6) == 6
+}
