@@ -54,12 +54,39 @@ pub spec fn misses_nothing(found: [Area], similar: [u8], width: Int, height: Int
   }
 }
 
+// Whether an area is made of whole tiles, and has a similar one in each of its rows and columns. So
+// it has no margin, and doesn't span a clean gap.
+pub spec fn is_tight(area: Area, similar: [u8], width: Int, height: Int) -> Bool {
+  (right, bottom) = (Int(area.left) + area.width, Int(area.top) + area.height)
+  (first_column, end_column) = (Int(area.left) / 8, right.ceil_div(8))
+  (first_row, end_row) = (Int(area.top) / 8, bottom.ceil_div(8))
+
+  area.left == 8 * first_column
+    and right == min(8 * end_column, width)
+    and area.top == 8 * first_row
+    and bottom == min(8 * end_row, height)
+    and (every row in first_row..end_row {
+      any column in first_column..end_column {
+        is_similar_tile(similar, width, height, column, row)
+      }
+    })
+    and every column in first_column..end_column {
+      any row in first_row..end_row { is_similar_tile(similar, width, height, column, row) }
+    }
+}
+
+// Whether these areas are a fair report of the marks in `similar`.
+pub spec fn is_report(found: [Area], similar: [u8], width: Int, height: Int) -> Bool {
+  misses_nothing(found, similar, width, height) and every area in found {
+    is_inside(area, width, height) and is_tight(area, similar, width, height)
+  }
+}
+
 // Returns a rectangle around each group of similar tiles that touch, even at a corner. They're in
 // the reading order of each group's first tile.
 pub fn find(similar: [u8], width: Length, height: Length) -> List<Area> {
   require similar.size == height * width
-  claim every area in result { is_inside(area, width, height) }
-  claim misses_nothing(result, similar, width, height)
+  claim is_report(result, similar, width, height)
 
   columns = width.ceil_div(tile_size)
   rows = height.ceil_div(tile_size)
@@ -67,10 +94,20 @@ pub fn find(similar: [u8], width: Length, height: Length) -> List<Area> {
   for row in 0..rows {
     invariant every at in 0..row * columns { not tiles[at] }
     invariant has_cleared_tiles(found, tiles, similar, width, height)
+    invariant every area in found {
+      is_inside(area, width, height) and is_tight(area, similar, width, height)
+    }
+
+    invariant are_similar(tiles, similar, width, height)
 
     for column in 0..columns {
       invariant every at in 0..row * columns + column { not tiles[at] }
       invariant has_cleared_tiles(found, tiles, similar, width, height)
+      invariant every area in found {
+        is_inside(area, width, height) and is_tight(area, similar, width, height)
+      }
+
+      invariant are_similar(tiles, similar, width, height)
 
       if not tiles[row * columns + column] { continue }
       bounds = remove_group(edit tiles, columns, rows, column, row)
@@ -157,9 +194,11 @@ fn remove_group(
   row: Length,
 ) -> Bounds {
   proved require tiles.size == rows * columns and column < columns and row < rows
+  proved require tiles[row * columns + column]
   claim result.left <= result.right < columns and result.top <= result.bottom < rows
   claim not tiles[row * columns + column]
   claim is_cleared_within(result, old tiles, tiles, columns, rows)
+  claim is_spanned(result, old tiles, columns, rows)
 
   var bounds = Bounds { left: column, top: row, right: column, bottom: row }
   var waiting: List<(Length, Length)> = [(column, row)]
@@ -168,18 +207,27 @@ fn remove_group(
     decreases waiting.size + tiles.count(is_similar => is_similar)
     invariant not tiles[row * columns + column]
     invariant is_cleared_within(bounds, old tiles, tiles, columns, rows)
+    invariant is_spanned(bounds, old tiles, columns, rows)
+    invariant every tile in waiting { bounds.has(tile.0, tile.1) }
 
     for near_y in max(y - 1, 0)..min(y + 2, rows) {
       invariant not tiles[row * columns + column]
       invariant is_cleared_within(bounds, old tiles, tiles, columns, rows)
+      invariant is_spanned(bounds, old tiles, columns, rows)
+      invariant every tile in waiting { bounds.has(tile.0, tile.1) }
+      invariant bounds.has(x, y)
 
       for near_x in max(x - 1, 0)..min(x + 2, columns) {
         invariant not tiles[row * columns + column]
         invariant is_cleared_within(bounds, old tiles, tiles, columns, rows)
+        invariant is_spanned(bounds, old tiles, columns, rows)
+        invariant every tile in waiting { bounds.has(tile.0, tile.1) }
+        invariant bounds.has(x, y)
 
         if not tiles[near_y * columns + near_x] { continue }
         tiles[near_y * columns + near_x] = false
         waiting.push((near_x, near_y))
+        proof a_neighbor_leaves_no_gap(bounds, old tiles, columns, rows, near_x, near_y)
         bounds = bounds.including(near_x, near_y)
       }
     }

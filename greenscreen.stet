@@ -153,11 +153,7 @@ export fn Keyer.key_strip(
 // all of its strips have been keyed. They're rectangles on a grid of 8 pixels, and may overlap.
 export fn Keyer.find_areas(self, similar: [u8]) -> List<Area> fails Problem {
   claim succeeds == (similar.size == @height * @width)
-  claim if succeeds {
-    every area in result { areas.is_inside(area, @width, @height) }
-  }
-
-  claim if succeeds { areas.misses_nothing(result, similar, @width, @height) }
+  claim if succeeds { areas.is_report(result, similar, @width, @height) }
 
   if similar.size != @height * @width { fail :wrong_similar_size }
   areas.find(similar, @width, @height)
@@ -179,11 +175,7 @@ export fn Keyer.key_frame(
       and similar.size == @height * @width)
 
   claim if fails { frame == old frame and similar == old similar }
-  claim if succeeds {
-    every area in result { areas.is_inside(area, @width, @height) }
-  }
-
-  claim if succeeds { areas.misses_nothing(result, similar, @width, @height) }
+  claim if succeeds { areas.is_report(result, similar, @width, @height) }
 
   // The padding is left alone.
   claim if succeeds {

@@ -2,6 +2,19 @@
 
 part of areas
 
+// Whether each tile that's still in `tiles` is a similar one.
+spec fn are_similar(tiles: [Bool], similar: [u8], width: Int, height: Int) -> Bool {
+  require width >= 0, height >= 0, tiles.size == height.ceil_div(8) * width.ceil_div(8)
+
+  every row in 0..height.ceil_div(8) {
+    every column in 0..width.ceil_div(8) {
+      if tiles[row * width.ceil_div(8) + column] {
+        is_similar_tile(similar, width, height, column, row)
+      }
+    }
+  }
+}
+
 // Whether each similar tile that's gone from `tiles` lies within one of these areas.
 spec fn has_cleared_tiles(
   found: [Area],
@@ -39,6 +52,34 @@ spec fn is_cleared_within(
       bounds.has(x, y) or after[y * columns + x] == before[y * columns + x]
     }
   }
+}
+
+// Whether each row and each column of these bounds has a tile that's set inside them.
+spec fn is_spanned(bounds: Bounds, tiles: [Bool], columns: Length, rows: Length) -> Bool {
+  require tiles.size == rows * columns
+
+  bounds.right < columns
+    and bounds.bottom < rows
+    and (every y in bounds.top..=bounds.bottom {
+      any x in bounds.left..=bounds.right { tiles[y * columns + x] }
+    })
+    and every x in bounds.left..=bounds.right {
+      any y in bounds.top..=bounds.bottom { tiles[y * columns + x] }
+    }
+}
+
+proof fn a_neighbor_leaves_no_gap(
+  bounds: Bounds,
+  tiles: [Bool],
+  columns: Length,
+  rows: Length,
+  x: Length,
+  y: Length,
+) {
+  require tiles.size == rows * columns, x < columns, y < rows, tiles[y * columns + x]
+  require bounds.left - 1 <= x <= bounds.right + 1, bounds.top - 1 <= y <= bounds.bottom + 1
+  require is_spanned(bounds, tiles, columns, rows)
+  claim is_spanned(bounds.including(x, y), tiles, columns, rows)
 }
 
 // The tile at the middle of a patch of 12 by 12 has at least 6 of its columns and 6 of its rows.
