@@ -69,6 +69,16 @@ export fn Keyer.new(
     }
   }
 
+  // The camera's noise is averaged away, over the neighbors that are within the tolerance.
+  claim if succeeds {
+    spec shape = Layout { width, rows: height, stride }
+    every y in 0..height {
+      every x in 0..width {
+        backdrop.is_local_mean(result.backdrop_at(x, y), plate, shape, x, y, settings.tolerance)
+      }
+    }
+  }
+
   if width < 1 or height < 1 { fail :empty_plate }
   if stride < width { fail :short_stride }
   shape = Layout { width, rows: height, stride }

@@ -39,6 +39,18 @@ test "a later frame of the empty set vanishes" (seed: u32) {
   expect similar == filled_mask(0)
 }
 
+test "the keyer compares a frame with the plate's mean, and not with its noise" {
+  // The two pixels match each other, so the backdrop's green is 180.5 at both, which rounds up.
+  plate = [rgb(40, 166, 60), rgb(40, 195, 60)]
+  keyer = Keyer.new(plate, 2, 1, 2, Settings { tolerance: 30 })
+  green = each(140..=220)
+  var frame = List.filled(2, rgb(40, green, 60)), similar = [u8(0); 2]
+  keyer.key_strip(0, 1, edit frame, 2, [0; 2], edit similar)
+  for at, color in frame {
+    expect (color == pixel.transparent and similar[at] == 0) == (151 <= green <= 211)
+  }
+}
+
 test "the bright corner's green isn't the backdrop in the dark corner" {
   var rng = random.new(1)
   keyer = keyer_for(film_set(edit rng))

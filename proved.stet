@@ -2,7 +2,9 @@
 // a function that edits its argument, so each rule has a function that makes the calls on copies.
 
 import ./areas
+import ./backdrop
 import ./greenscreen { Area, Keyer, Length, Pixel, Settings }
+import ./layout { Layout }
 import ./pixel { Keyed, is_separated }
 
 // What a whole frame became.
@@ -77,6 +79,36 @@ pub fn keyed_plate(
   }
 
   keyed_frame(Keyer.new(plate, width, height, stride, settings), plate, stride, mask, stale)
+}
+
+// Rule 2, for a later picture with noise of its own: a color that matches the plate all around a
+// place matches the backdrop there, so `keyed_frame` says that it vanishes.
+pub fn keyer_that_matches(
+  seen: Pixel,
+  plate: [Pixel],
+  shape: Layout,
+  x: Length,
+  y: Length,
+  settings: Settings,
+) -> Keyer {
+  require shape.fits(plate.size), x < shape.width, y < shape.rows
+  proved require backdrop.matches_around(seen, plate, shape, x, y, settings.tolerance)
+  claim succeeds
+    and result.width == shape.width
+    and result.height == shape.rows
+    and result.is_near_backdrop(seen, x, y, settings.tolerance)
+
+  keyer = Keyer.new(plate, i32(shape.width), i32(shape.rows), i32(shape.stride), settings)
+  proof backdrop.the_mean_is_no_farther(
+    seen,
+    keyer.backdrop_at(x, y),
+    plate,
+    shape,
+    x,
+    y,
+    settings.tolerance,
+  )
+  keyer
 }
 
 // Rule 4: any strip, keyed by itself, gets the bytes that its rows get in the whole frame.
