@@ -1,10 +1,12 @@
 // Tests the optimized library from C++, where the vector code and real threads run.
 #include <algorithm>
+#include <climits>
 #include <cstdio>
 #include <cstdlib>
 #include <cstring>
 #include <random>
 #include <thread>
+#include <utility>
 #include <vector>
 
 #include "greenscreen.hpp"
@@ -140,12 +142,52 @@ void test_an_area_may_fill_an_8k_frame() {
   EXPECT((keyer.key_frame(frame, width, mask, similar) == std::vector<Area>{{0, 0, width, height}}));
 }
 
+void test_the_settings_reach_the_library() {
+  auto keyed_with = [](Settings settings) {
+    std::vector<Pixel> frame{{100, 132, 100, 255}};  // This has 68/255 of the wall.
+    std::vector<uint8_t> mask(1), similar(1);
+    Keyer({&wall, 1}, 1, 1, 1, settings).key_frame(frame, 1, mask, similar);
+    return std::pair<int, int>(frame[0].alpha, similar[0]);
+  };
+  Settings defaults = default_settings();
+  EXPECT(defaults.tolerance == 10 && defaults.spill_share == 32 && defaults.similar_share == 85);
+  EXPECT(keyed_with(defaults) == std::pair(187, 0));
+  EXPECT(keyed_with({.tolerance = 60, .spill_share = 32, .similar_share = 85}) == std::pair(0, 0));
+  EXPECT(keyed_with({.tolerance = 10, .spill_share = 68, .similar_share = 85}) == std::pair(255, 0));
+  EXPECT(keyed_with({.tolerance = 10, .spill_share = 32, .similar_share = 68}) == std::pair(187, 255));
+}
+
+// Each thread keys its own frames with a copy of one keyer. The original and its plate are gone.
+void test_copies_of_a_keyer_report_every_area() {
+  const int width = 640, height = 480;
+  std::vector<Pixel> seen(width * height, wall);
+  std::vector<Area> squares;
+  for (int top = 0; top < height; top += 16) {
+    for (int left = 0; left < width; left += 16) {
+      squares.push_back({left, top, 8, 8});
+      for (int y = top; y < top + 8; y++) std::fill_n(&seen[y * width + left], 8, Pixel{30, 130, 50, 255});
+    }
+  }
+
+  std::vector<Keyer> copies(4, Keyer(std::vector<Pixel>(seen.size(), wall), width, height, width));
+  std::vector<std::jthread> workers;
+  for (const Keyer &keyer : copies) {
+    workers.emplace_back([&] {
+      std::vector<uint8_t> mask(seen.size()), similar(seen.size());
+      for (int round = 0; round < 20; round++) {
+        std::vector<Pixel> frame = seen;
+        EXPECT(keyer.key_frame(frame, width, mask, similar) == squares);
+      }
+    });
+  }
+}
+
 template <typename Call>
-bool is_refused(greenscreen_Problem problem, Call call) {
+bool is_refused(greenscreen_Problem problem, const char *words, Call call) {
   try {
     call();
   } catch (const Refused &refusal) {
-    return refusal.problem == problem && std::strlen(refusal.what()) > 0;
+    return refusal.problem == problem && std::strstr(refusal.what(), words) != nullptr;
   }
   return false;
 }
@@ -153,32 +195,52 @@ bool is_refused(greenscreen_Problem problem, Call call) {
 void test_wrong_sizes_are_refused() {
   std::vector<Pixel> frame(6, wall);
   std::vector<uint8_t> mask(6), similar(6);
-  EXPECT(is_refused(greenscreen_Problem_empty_plate, [&] { Keyer({}, 0, 0, 0); }));
-  EXPECT(is_refused(greenscreen_Problem_wrong_plate_size, [&] { Keyer(frame, 3, 3, 3); }));
+  EXPECT(is_refused(greenscreen_Problem_empty_plate, "at least 1", [&] { Keyer({}, 0, 0, 0); }));
+  EXPECT(is_refused(greenscreen_Problem_wrong_plate_size, "plate's buffer", [&] { Keyer(frame, 3, 3, 3); }));
 
   Keyer keyer(frame, 3, 2, 3);
-  EXPECT(is_refused(greenscreen_Problem_strip_outside_frame,
+  EXPECT(is_refused(greenscreen_Problem_strip_outside_frame, "strip's rows",
                     [&] { keyer.key_strip(-1, 2, frame, 3, mask, similar); }));
-  EXPECT(is_refused(greenscreen_Problem_wrong_mask_size,
+  EXPECT(is_refused(greenscreen_Problem_wrong_mask_size, "protection mask",
                     [&] { keyer.key_strip(0, 2, frame, 3, {}, similar); }));
-  EXPECT(is_refused(greenscreen_Problem_wrong_similar_size, [&] { keyer.find_areas({}); }));
+  EXPECT(is_refused(greenscreen_Problem_short_stride, "stride is less",
+                    [&] { keyer.key_frame(frame, -3, mask, similar); }));
+  EXPECT(is_refused(greenscreen_Problem_wrong_frame_size, "frame's buffer",
+                    [&] { keyer.key_frame(frame, INT_MAX, mask, similar); }));
+  EXPECT(is_refused(greenscreen_Problem_wrong_similar_size, "similar pixels", [&] { keyer.find_areas({}); }));
   keyer.key_strip(2, 0, {}, 3, {}, {});  // An empty strip is fine, even with null buffers.
   EXPECT(frame == std::vector<Pixel>(6, wall));
 }
 
-void test_overlapping_buffers_throw() {
-  std::vector<Pixel> frame(6, wall);
-  std::vector<uint8_t> bytes(12);
-  Keyer keyer(frame, 3, 2, 3);
-  for (int offset = 0; offset <= 6; offset++) {
-    bool has_thrown = false;
-    try {
-      keyer.key_frame(frame, 3, std::span(bytes).first(6), std::span(bytes).subspan(offset, 6));
-    } catch (const std::invalid_argument &) {
-      has_thrown = true;
+// Tries each place for the two masks in one block of memory, which has the frame in its middle.
+void test_overlapping_buffers_throw(bool is_strip) {
+  Keyer keyer(std::vector<Pixel>(6, wall), 3, 2, 3);
+  const int frame_at = 12, frame_bytes = 24, last_at = 42;
+  for (int mask_at = 0; mask_at <= last_at; mask_at++) {
+    for (int similar_at = 0; similar_at <= last_at; similar_at++) {
+      std::vector<Pixel> block(12, transparent);
+      std::span<Pixel> frame = std::span(block).subspan(frame_at / sizeof(Pixel), 6);
+      std::ranges::fill(frame, wall);
+      const std::vector<Pixel> before = block;
+      uint8_t *bytes = reinterpret_cast<uint8_t *>(block.data());
+      std::span<uint8_t> mask(bytes + mask_at, 6), similar(bytes + similar_at, 6);
+
+      bool has_thrown = false;
+      try {
+        if (is_strip) {
+          keyer.key_strip(0, 2, frame, 3, mask, similar);
+        } else {
+          keyer.key_frame(frame, 3, mask, similar);
+        }
+      } catch (const std::invalid_argument &) {
+        has_thrown = true;
+      }
+
+      auto is_in_frame = [&](int at) { return frame_at - 6 < at && at < frame_at + frame_bytes; };
+      EXPECT(has_thrown ==
+             (is_in_frame(mask_at) || is_in_frame(similar_at) || std::abs(mask_at - similar_at) < 6));
+      EXPECT(block == (has_thrown ? before : std::vector<Pixel>(12, transparent)));
     }
-    EXPECT(has_thrown == (offset < 6));
-    EXPECT(frame[0] == (has_thrown ? wall : transparent));
   }
 }
 
@@ -193,7 +255,9 @@ int main() {
   }
   test_the_demos_scene();
   test_an_area_may_fill_an_8k_frame();
+  test_the_settings_reach_the_library();
+  test_copies_of_a_keyer_report_every_area();
   test_wrong_sizes_are_refused();
-  test_overlapping_buffers_throw();
+  for (bool is_strip : {false, true}) test_overlapping_buffers_throw(is_strip);
   std::puts("The C++ tests passed.");
 }
