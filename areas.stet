@@ -94,14 +94,8 @@ pub fn find(similar: [u8], width: Length, height: Length) -> List<Area> {
   for row in 0..rows {
     invariant every at in 0..row * columns { not tiles[at] }
     invariant has_cleared_tiles(found, tiles, similar, width, height)
-    invariant every area in found {
-      is_inside(area, width, height) and is_tight(area, similar, width, height)
-    }
-
-    invariant are_similar(tiles, similar, width, height)
 
     for column in 0..columns {
-      invariant every at in 0..row * columns + column { not tiles[at] }
       invariant has_cleared_tiles(found, tiles, similar, width, height)
       invariant every area in found {
         is_inside(area, width, height) and is_tight(area, similar, width, height)
@@ -139,17 +133,10 @@ fn similar_tiles(similar: [u8], width: Length, height: Length) -> List<Bool> {
   rows = height.ceil_div(tile_size)
   var tiles = List.filled(rows * columns, false), counts = List.filled(width, u8(0))
   for row in 0..rows {
-    invariant every r in 0..row {
-      every c in 0..columns {
-        tiles[r * columns + c] == is_similar_tile(similar, width, height, c, r)
-      }
-    }
-
     top = row * tile_size
     bottom = min(top + tile_size, height)
     counts.fill(0)
     for y in top..bottom {
-      invariant every count in counts { count <= y - top }
       invariant every x in 0..width { counts[x] == marks_in_column(similar, width, x, top, y) }
 
       count_marks(similar[y * width..y * width + width], edit counts)
@@ -210,7 +197,10 @@ fn remove_group(
     invariant is_spanned(bounds, old tiles, columns, rows)
     invariant every tile in waiting { bounds.has(tile.0, tile.1) }
 
+    spec work_left = waiting.size + tiles.count(is_similar => is_similar)
     for near_y in max(y - 1, 0)..min(y + 2, rows) {
+      // A tile is cleared as it starts to wait, so only popping one changes the work that's left.
+      invariant waiting.size + tiles.count(is_similar => is_similar) == work_left
       invariant not tiles[row * columns + column]
       invariant is_cleared_within(bounds, old tiles, tiles, columns, rows)
       invariant is_spanned(bounds, old tiles, columns, rows)
@@ -218,6 +208,8 @@ fn remove_group(
       invariant bounds.has(x, y)
 
       for near_x in max(x - 1, 0)..min(x + 2, columns) {
+        // The same holds within a row of neighbors.
+        invariant waiting.size + tiles.count(is_similar => is_similar) == work_left
         invariant not tiles[row * columns + column]
         invariant is_cleared_within(bounds, old tiles, tiles, columns, rows)
         invariant is_spanned(bounds, old tiles, columns, rows)

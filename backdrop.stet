@@ -123,11 +123,6 @@ fn local_color(plate: [Pixel], layout: Layout, x: Length, y: Length, tolerance: 
     spec above = visited
     spec start = near_y * layout.stride
     for near_x in max(x - radius, 0)..min(x + radius + 1, layout.width) {
-      invariant 0 <= count <= 5 * (near_y - max(y - radius, 0)) + near_x - max(x - radius, 0)
-      invariant if near_y > y or (near_y == y and near_x > x) { count > 0 }
-      invariant is_sum_near(red, count, center.red, tolerance)
-      invariant is_sum_near(green, count, center.green, tolerance)
-      invariant is_sum_near(blue, count, center.blue, tolerance)
       invariant visited == above + plate[start + max(x - 2, 0)..start + near_x]
       invariant Totals { red, green, blue, count } == totals_of(visited, center, tolerance)
 

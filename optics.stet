@@ -51,10 +51,6 @@ pub proof fn gray_is_recovered(
   part_is_close(backdrop.red, share, estimate, margin)
   part_is_close(backdrop.green, share, estimate, margin)
   part_is_close(backdrop.blue, share, estimate, margin)
-  prove seen.red == gray + part_of(backdrop.red, share)
-  prove seen.green == gray + part_of(backdrop.green, share)
-  prove seen.blue == gray + part_of(backdrop.blue, share)
-  prove pixel.is_separated(keyed, seen, backdrop, settings)
   prove margin <= 11
 }
 
@@ -66,7 +62,6 @@ proof fn share_is_close(seen: Pixel, gray: u8, backdrop: Pixel, share: u8, setti
   claim 0 <= estimate <= 255
 
   prove estimate == pixel.tint_share_of(seen, backdrop)
-  prove if backdrop.red <= backdrop.blue { seen.red <= seen.blue } else { seen.blue <= seen.red }
   prove -255 < 255 * tint_of(seen) - tint_of(backdrop) * share < 255
   prove margin_on(backdrop) * tint_of(backdrop) >= 255
 }

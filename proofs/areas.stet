@@ -106,7 +106,6 @@ pub proof fn a_patch_fills_a_tile(
     a_run_is_counted(similar, width, x, 8 * row, bottom, max(top, 8 * row))
   }
 
-  range_list_join(8 * column, from, right)
   range_list_join(from, from + 6, right)
   sum_bounds(
     range_list(from, from + 6),
@@ -114,12 +113,8 @@ pub proof fn a_patch_fills_a_tile(
     6,
     8,
   )
-  prove range_list(8 * column, from).sum(x => marks_in_column(similar, width, x, 8 * row, bottom))
-    >= 0
   prove range_list(from + 6, right).sum(x => marks_in_column(similar, width, x, 8 * row, bottom))
     >= 0
-  prove range_list(8 * column, right).sum(x => marks_in_column(similar, width, x, 8 * row, bottom))
-    >= 36
 }
 
 proof fn a_run_is_counted(similar: [u8], width: Int, x: Int, top: Int, bottom: Int, from: Int) {
@@ -127,7 +122,5 @@ proof fn a_run_is_counted(similar: [u8], width: Int, x: Int, top: Int, bottom: I
   require every y in from..from + 6 { (similar.get(y * width + x) else 0) != 0 }
   claim marks_in_column(similar, width, x, top, bottom) >= 6
 
-  range_list_join(top, from, bottom)
-  range_list_join(from, from + 6, bottom)
   prove marks_in_column(similar, width, x, from, from + 6) == 6
 }
