@@ -18,7 +18,9 @@
 5. A product with no green in it, and unlike the backdrop, stays solid and keeps its color.
 6. Nothing that can be told from the backdrop fades far without being marked as too similar.
 7. A call with the wrong sizes is refused and changes nothing. It never crashes the studio's program.
-8. Wherever a patch of 12 by 12 pixels is marked, an area is reported.
+8. Wherever a patch of 12 by 12 pixels is marked, an area is reported. No area is reported without
+   a tile that's more than half marked.
+9. Light spill on a gray or white product makes no hole in it, and isn't marked as too similar.
 
 ## Other rules that a user would notice
 - The alpha of the frame and the plate is ignored on the way in.
@@ -30,7 +32,12 @@
   loses its green tint.
 - A pixel is also too similar if it loses over 32 levels of green that the backdrop's share doesn't
   explain, as a green shoe on a gray floor does.
+- Transparency starts above `spill_share`, and grows twice as fast as the share until it has caught up.
+- Just past the tolerance, a pixel counts as mostly backdrop, by 32/255 less for each level. So it
+  fades in over 8 levels, unless its tint alone gives a larger share.
+- A `similar_share` of 0 marks every unprotected pixel that doesn't match, whatever its color.
 - A highlight on glass is made as opaque as it's bright, so no channel is ever above the alpha.
 - An area is the rectangle around a group of 8 by 8 tiles that touch, each more than half similar. So
-  soft edges and specks are marked in `similar`, but aren't reported as areas.
+  soft edges and specks are marked in `similar`, but mostly aren't reported as areas. They can be at a
+  sharp corner, or in a tile that the frame's right or bottom edge cuts short.
 - A buffer that's longer than its rows is refused, as a short one is. The last row may lack its padding.

@@ -52,27 +52,77 @@ takes about 0.3 s and 1 s.
 
 The share is read from green that's above both red and blue. So spill that's too weak to make a
 color greenish, as on skin or red cloth, stays, and the blurred edge of a strongly colored product
-comes out more solid and duller than it really is.
+comes out more solid and duller than it really is. On yellow, spill is overestimated, so the cloth
+turns slightly see-through a little sooner than a gray one would.
 
 ## What's proved
 
-For every frame, mask and setting (proved.stet, and the claims on the exports):
+A color's *tint* is how far its green is above both its red and its blue. A pixel *stands out* if a
+channel differs from the backdrop by 8 levels or more beyond the tolerance.
 
-- A protected pixel is fully opaque, with exactly its original color.
-- An unprotected pixel that's within the tolerance of the backdrop's model becomes fully transparent.
-  The picture of the empty set is always within it, so keying it leaves nothing.
-- No pixel's green goes up, and no unprotected pixel is left with more green than both red and blue.
+**Each pixel,** for every frame, mask and setting (proved.stet, pixel.stet and the exports' claims):
+
+- A protected pixel is fully opaque, with exactly its original color, and isn't marked in `similar`.
+- An unprotected pixel that's within the tolerance of the backdrop's model becomes fully transparent,
+  and isn't marked.
+- Any other pixel gets exactly the color, opacity and mark that `is_separated` in pixel.stet gives.
+  It loses its share of the backdrop, and then any tint that's left. It's marked if and only if that
+  share is `similar_share` or more, or the tint that was left is over 32 levels.
+- No pixel's green goes up, and no unprotected pixel is left with a tint.
+- A pixel that stands out and has no tint stays opaque and keeps its color. It isn't marked, unless
+  `similar_share` is 0.
+- An unprotected pixel that doesn't match, and loses `similar_share` of its opacity or more, is marked.
 - Any strip gets the same bytes as its rows do in the whole frame, in both the frame and `similar`.
-- A pixel with no green tint, and 8 levels or more beyond the tolerance, stays opaque and keeps its color.
-- An unprotected pixel that doesn't match the backdrop, and loses `similar_share` of its opacity or
-  more, is marked in `similar`.
-- A call is refused exactly when its sizes don't fit, and then changes nothing. Padding is left alone,
-  and each area lies inside the frame.
+
+**What that does to an unprotected product** (optics.stet):
+
+- Take a gray or white product or glass that stands out from a backdrop with a tint of 24 or more.
+  Its own color comes back to within a margin of 255 / tint levels, rounded up, which is 3 on a wall
+  of (40, 180, 60) and 11 at worst. So does its opacity, if it has no highlight and lets through at
+  least twice `spill_share` plus the margin.
+- Spill on it leaves it opaque up to `spill_share` less the margin, and unmarked below
+  `similar_share` less the margin. With the defaults, a quarter of the wall's light is never marked.
+- With the defaults, a pixel of any color that doesn't match and isn't marked stays over two thirds
+  opaque. It loses at most a third of the backdrop's color, and 32 more levels of green.
+- On a backdrop with less tint than 24, a pixel that stands out stays opaque and only loses its tint.
+  It's marked if that was over 32 levels.
+- Raising `spill_share` can only make a pixel more opaque, and raising `similar_share` can only take
+  its mark away. Neither changes its premultiplied color.
+
+The claims about gray suppose that light adds up in the frame's levels, with no noise, and that the
+model has the backdrop's true color. They say nothing about colored glass, or spill on colored cloth.
+
+**The model** (the claims on `Keyer.new`, and proved.stet):
+
+- At each place it's the rounded mean of the empty set's 5 by 5 pixels around it, leaving out those
+  that aren't within the tolerance of the middle one.
+- A color that's within the tolerance of all the pixels in that mean vanishes there. Keying the
+  picture of the empty set itself leaves nothing.
+
+**The report** (`is_report` in areas.stet, which `key_frame` and `find_areas` both claim):
+
+- Each tile of 8 by 8 that's more than half marked lies within an area. So a marked patch of 12 by 12
+  always has an area on it.
+- Each area lies inside the frame and is made of whole tiles, with such a tile in each of its rows
+  and columns. So it has no margin, and a frame with no such tile has no areas.
+
+**The calls:**
+
+- A call is refused exactly when its sizes don't fit, and then changes nothing. Padding is left alone.
 - Every call ends without a panic, and `key_strip` never allocates. Running out of memory in another
   call does abort the process.
 
 ## What's only tested
 
-How close the opacity and color of glass are to the truth, how well the model removes noise, and
-whether the marked pixels are reported as the right areas, or at all. So are the C++ header and keying
-from several threads, by test/hosts.sh. All the tests use drawn pictures, and none uses real footage.
+- That tiles which touch make one area, that each group has just one, and the order of the areas.
+- How much noise the model's mean removes, and which problem a refusal names.
+- The C++ header, the compiled vector code and keying from several threads, by test/hosts.sh. The
+  proofs are about the Stet source, and stop at the C interface.
+
+All the tests use drawn pictures, and none uses real footage.
+
+## What's checked at run time
+
+Besides the sizes, each call checks that the frame and the two masks don't overlap. If they do, the C++
+header throws `std::invalid_argument`, and a direct call from C aborts the process. Nothing can check
+that a buffer is really as long as its caller says.

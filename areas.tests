@@ -28,6 +28,11 @@ test "a soft edge isn't an area" {
   expect areas_in(32, 32, (x, y) => 0 <= x - y - offset < 4) == []
 }
 
+test "a soft edge is an area where it turns a corner, or fills a tile that's cut short" {
+  expect areas_in(8, 8, (x, y) => x < 3 or y < 3) == [area(0, 0, 8, 8)]
+  expect areas_in(13, 8, (x, _) => x >= 10) == [area(8, 0, 5, 8)]
+}
+
 test "a patch of 12 by 12 is found wherever it is" {
   left = each(0..8)
   top = each(0..8)

@@ -126,6 +126,8 @@ pub proof fn the_shares_are_independent(
   spec b = key(seen, backdrop, false, high)
 
   claim is_within(a.pixel, b.pixel, 0)
+  claim if low.spill_share == high.spill_share { a.pixel == b.pixel }
+  claim if low.similar_share == high.similar_share { a.is_too_similar == b.is_too_similar }
   claim if low.spill_share <= high.spill_share { a.pixel.alpha <= b.pixel.alpha }
   claim if low.similar_share <= high.similar_share and b.is_too_similar { a.is_too_similar }
 }

@@ -32,6 +32,12 @@ test "spill comes off a white shirt, which stays opaque" {
   expect on_wall(rgb(224, 238, 226)) == separated(rgb(220, 220, 220))
 }
 
+test "spill is overestimated on yellow, so it turns see-through a little sooner" {
+  // These are 30/255 of the wall on top of (200, 200, 200) and (200, 200, 20).
+  expect on_wall(rgb(205, 221, 207)).pixel.alpha == 255
+  expect on_wall(rgb(205, 221, 27)).pixel.alpha == 251
+}
+
 test "a gray veil gets back its own color and opacity" {
   gray = each(0, 90, 200, 255)
   alpha = each(32..=191)
