@@ -39,6 +39,16 @@ test "a later frame of the empty set vanishes" (seed: u32) {
   expect similar == filled_mask(0)
 }
 
+test "a faint crease in the wall vanishes in a later frame" {
+  // The crease is 10 levels darker than the wall, and the later frame has 3 levels of noise on it.
+  plate = List.filled_by(25, at => if at % 5 == 2 { rgb(40, 170, 60) } else { wall })
+  keyer = Keyer.new(plate, 5, 5, 5, Settings {})
+  var frame = copy plate, similar = [u8(9); 25]
+  frame[12] = rgb(40, 167, 60)
+  keyer.key_strip(0, 5, edit frame, 5, [0; 25], edit similar)
+  expect frame[12] == pixel.transparent and similar[12] == 0
+}
+
 test "the keyer compares a frame with the plate's mean, and not with its noise" {
   // The two pixels match each other, so the backdrop's green is 180.5 at both, which rounds up.
   plate = [rgb(40, 166, 60), rgb(40, 195, 60)]
