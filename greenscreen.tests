@@ -11,11 +11,16 @@ fn set_color(x: Int, y: Int) -> Pixel {
 const width = 45
 const height = 24
 
+fn with_noise(color: Pixel, levels: Int, edit rng: Rng) -> Pixel {
+  rgb(
+    color.red + rng.below(2 * levels + 1) - levels,
+    color.green + rng.below(2 * levels + 1) - levels,
+    color.blue + rng.below(2 * levels + 1) - levels,
+  )
+}
+
 fn film_set(edit rng: Rng) -> List<Pixel> {
-  List.filled_by(width * height, at => {
-    color = set_color(at % width, at / width)
-    rgb(color.red + rng.below(7) - 3, color.green + rng.below(7) - 3, color.blue + rng.below(7) - 3)
-  })
+  List.filled_by(width * height, at => with_noise(set_color(at % width, at / width), 3, edit rng))
 }
 
 fn keyer_for(plate: [Pixel]) -> Keyer { Keyer.new(plate, width, height, width, Settings {}) }
@@ -47,6 +52,19 @@ test "a faint crease in the wall vanishes in a later frame" {
   frame[12] = rgb(40, 167, 60)
   keyer.key_strip(0, 5, edit frame, 5, [0; 25], edit similar)
   expect frame[12] == pixel.transparent and similar[12] == 0
+}
+
+// Each pixel of the plate is up to `roughness` levels from the wall's color, in every channel.
+test "whatever the wall's texture, noise within the tolerance vanishes" (seed: u32) {
+  var rng = random.new(seed)
+  tolerance = rng.below(21)
+  roughness = rng.below(21)
+  plate = List.filled_by(width * height, _ => with_noise(wall, roughness, edit rng))
+  keyer = Keyer.new(plate, width, height, width, Settings { tolerance: u8(tolerance) })
+  var frame = plate.map(color => with_noise(color, tolerance, edit rng)), similar = filled_mask(1)
+  keyer.key_strip(0, height, edit frame, width, filled_mask(0), edit similar)
+  expect frame.count(color => color != pixel.transparent) == 0
+  expect similar == filled_mask(0)
 }
 
 test "the keyer compares a frame with the plate's mean, and not with its noise" {

@@ -5,7 +5,7 @@ import ./areas
 import ./backdrop
 import ./greenscreen { Area, Keyer, Length, Pixel, Settings }
 import ./layout { Layout }
-import ./pixel { Keyed, is_separated }
+import ./pixel { Keyed, is_separated, is_within }
 
 // What a whole frame became.
 pub data Output { frame: List<Pixel>, similar: List<u8> }
@@ -79,6 +79,36 @@ pub fn keyed_plate(
   }
 
   keyed_frame(Keyer.new(plate, width, height, stride, settings), plate, stride, mask, stale)
+}
+
+// Rule 2, for a later frame, and in terms of what the studio passes in: an unprotected pixel that
+// matches the plate's pixel at its place vanishes, whatever is around it.
+pub fn keyed_against_plate(
+  plate: [Pixel],
+  shape: Layout,
+  settings: Settings,
+  seen: [Pixel],
+  mask: [u8],
+  stale: [u8],
+) -> Output {
+  require shape.fits(plate.size), shape.rows >= 1, seen.size == plate.size
+  require mask.size == shape.rows * shape.width, stale.size == mask.size
+  claim succeeds and result.frame.size == seen.size and result.similar.size == mask.size
+  claim if succeeds {
+    every y in 0..shape.rows {
+      every x in 0..shape.width {
+        spec at = y * shape.stride + x
+
+        if mask[y * shape.width + x] == 0 and is_within(seen[at], plate[at], settings.tolerance) {
+          result.frame[at] == Pixel { red: 0, green: 0, blue: 0, alpha: 0 }
+            and result.similar[y * shape.width + x] == 0
+        }
+      }
+    }
+  }
+
+  keyer = Keyer.new(plate, i32(shape.width), i32(shape.rows), i32(shape.stride), settings)
+  keyed_frame(keyer, seen, i32(shape.stride), mask, stale)
 }
 
 // Rule 2, for a later picture with noise of its own: a color that matches the plate all around a
