@@ -11,8 +11,9 @@
 
 ## Rules that must always hold
 1. A protected pixel stays fully opaque, with exactly its original color.
-2. An unprotected pixel that matches the backdrop at its place becomes fully transparent. So the
-   picture of the empty set vanishes, however unevenly it's lit.
+2. An unprotected pixel that matches the backdrop at its place becomes fully transparent. Being within
+   the tolerance of the empty set's own pixel there is always enough. So the empty set vanishes,
+   however unevenly it's lit and however it's creased.
 3. Removing spill never adds green.
 4. Keying a frame in strips gives the same bytes as keying it whole.
 5. A product with no green in it, and unlike the backdrop, stays solid and keeps its color.
@@ -33,8 +34,8 @@
 - A pixel is also too similar if it loses over 32 levels of green that the backdrop's share doesn't
   explain, as a green shoe on a gray floor does.
 - Transparency starts above `spill_share`, and grows twice as fast as the share until it has caught up.
-- Just past the tolerance, a pixel counts as mostly backdrop, by 32/255 less for each level. So it
-  fades in over 8 levels, unless its tint alone gives a larger share.
+- Just past the tolerance of the nearer of the model's two colors, a pixel counts as mostly backdrop,
+  by 32/255 less for each level. So it fades in over 8 levels, unless its tint gives a larger share.
 - A `similar_share` of 0 marks every unprotected pixel that doesn't match, whatever its color.
 - A highlight on glass is made as opaque as it's bright, so no channel is ever above the alpha.
 - An area is the rectangle around a group of 8 by 8 tiles that touch, each more than half similar. So

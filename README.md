@@ -43,7 +43,7 @@ int main() {
 
 | Setting | Default | What it is |
 |-|-|-|
-| `tolerance` | 10 | How many levels a channel may differ by and still match the backdrop. Keep it above the camera's noise |
+| `tolerance` | 10 | How many levels a channel may differ by and still match the backdrop. The empty set always vanishes if two pictures of it never differ by more |
 | `spill_share` | 32 | The share of the backdrop, in 255ths, up to which a pixel is solid with spill on it |
 | `similar_share` | 85 | The share, in 255ths, from which a pixel that doesn't match is too similar |
 
@@ -57,14 +57,15 @@ turns slightly see-through a little sooner than a gray one would.
 
 ## What's proved
 
-A color's *tint* is how far its green is above both its red and its blue. A pixel *stands out* if a
-channel differs from the backdrop by 8 levels or more beyond the tolerance.
+The model has two colors for each place: the empty set's own pixel, and the mean around it. A pixel
+*matches* if it's within the tolerance of either, and *stands out* if it's 8 levels or more beyond the
+tolerance of both. Anywhere else, the backdrop's color is the mean. A color's *tint* is how far its
+green is above both its red and its blue.
 
 **Each pixel,** for every frame, mask and setting (proved.stet, pixel.stet and the exports' claims):
 
 - A protected pixel is fully opaque, with exactly its original color, and isn't marked in `similar`.
-- An unprotected pixel that's within the tolerance of the backdrop's model becomes fully transparent,
-  and isn't marked.
+- An unprotected pixel that matches becomes fully transparent, and isn't marked.
 - Any other pixel gets exactly the color, opacity and mark that `is_separated` in pixel.stet gives.
   It loses its share of the backdrop, and then any tint that's left. It's marked if and only if that
   share is `similar_share` or more, or the tint that was left is over 32 levels.
@@ -90,14 +91,14 @@ channel differs from the backdrop by 8 levels or more beyond the tolerance.
   its mark away. Neither changes its premultiplied color.
 
 The claims about gray suppose that light adds up in the frame's levels, with no noise, and that the
-model has the backdrop's true color. They say nothing about colored glass, or spill on colored cloth.
+mean is the backdrop's true color. They say nothing about colored glass, or spill on colored cloth.
 
 **The model** (the claims on `Keyer.new`, and proved.stet):
 
-- At each place it's the rounded mean of the empty set's 5 by 5 pixels around it, leaving out those
+- The mean at each place is of the empty set's 5 by 5 pixels around it, rounded, and leaves out those
   that aren't within the tolerance of the middle one.
-- A color that's within the tolerance of all the pixels in that mean vanishes there. Keying the
-  picture of the empty set itself leaves nothing.
+- An unprotected pixel that's within the tolerance of the empty set's pixel at its place vanishes,
+  whatever creases or texture the wall has. So keying the picture of the empty set leaves nothing.
 
 **The report** (`is_report` in areas.stet, which `key_frame` and `find_areas` both claim):
 

@@ -3,6 +3,7 @@
 // The plate has as much noise as any frame, and comparing the two directly would add their noise
 // together. So each pixel is averaged with its neighbors, but only with those that match it. A
 // plain blur would smear a seam, a shadow's edge or the line of the floor, and leave it in the key.
+// A crease that's within the tolerance is still smeared, so the plate's own pixels are kept too.
 
 must not panic
 
@@ -79,7 +80,20 @@ pub spec fn matches_around(
   }
 }
 
-// Returns the backdrop's colors, row by row with no padding.
+// Returns the plate's own pixels, row by row with no padding.
+pub fn samples(plate: [Pixel], layout: Layout) -> List<Pixel> {
+  proved require layout.fits(plate.size)
+  claim result.size == layout.rows * layout.width
+  claim every y in 0..layout.rows {
+    every x in 0..layout.width { result[y * layout.width + x] == plate[y * layout.stride + x] }
+  }
+
+  List.filled_by(layout.rows * layout.width, at => {
+    plate[at / layout.width * layout.stride + at % layout.width]
+  })
+}
+
+// Returns the backdrop's averaged colors, row by row with no padding.
 pub fn model(plate: [Pixel], layout: Layout, tolerance: u8) -> List<Pixel> {
   proved require layout.fits(plate.size)
   claim result.size == layout.rows * layout.width

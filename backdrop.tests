@@ -38,7 +38,9 @@ test "a seam and the floor's edge stay sharp" {
 test "padding is left out, even if it's nearly the wall's color" {
   padding = rgb(49, 189, 69)
   plate = [wall, wall, padding, wall, wall]
-  expect model(plate, Layout { width: 2, rows: 2, stride: 3 }, 10) == List.filled(4, wall)
+  layout = Layout { width: 2, rows: 2, stride: 3 }
+  expect model(plate, layout, 10) == List.filled(4, wall)
+  expect samples(plate, layout) == List.filled(4, wall)
 }
 
 test "a plate of one pixel is its own model" (color: Pixel, tolerance: u8) {

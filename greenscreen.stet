@@ -14,9 +14,9 @@ import ./backdrop
 import ./layout { Layout }
 import ./pixel { Keyed }
 
-pub type Length = layout.Length
-
 pub type Area = areas.Area
+pub type Backdrop = pixel.Backdrop
+pub type Length = layout.Length
 pub type Pixel = pixel.Pixel
 pub type Settings = pixel.Settings
 
@@ -40,8 +40,11 @@ pub type Keyer {
   pub readonly width: Length,
   pub readonly height: Length,
   pub readonly settings: Settings,
+  // These are each place's Backdrop. As one list of records, they'd stop `key_row` from being
+  // vectorized, and a frame would take four times as long.
   colors: List<Pixel>,
-} where width >= 1 and colors.size == height * width
+  samples: List<Pixel>,
+} where width >= 1 and colors.size == height * width and samples.size == colors.size
 
 // Models the backdrop from `plate`, a picture of the empty set, which isn't needed afterward.
 export fn Keyer.new(
@@ -60,11 +63,13 @@ export fn Keyer.new(
     result.width == width and result.height == height and result.settings == settings
   }
 
-  // The empty set matches the backdrop everywhere, so keying it leaves nothing.
+  // The plate's own pixels are kept, so whatever matches one vanishes. The average matches it too.
   claim if succeeds {
     every y in 0..height {
       every x in 0..width {
-        result.is_near_backdrop(plate[y * stride + x], x, y, settings.tolerance)
+        spec here = result.backdrop_at(x, y)
+        here.sample == plate[y * stride + x]
+          and pixel.is_within(here.sample, here.color, settings.tolerance)
       }
     }
   }
@@ -74,7 +79,8 @@ export fn Keyer.new(
     spec shape = Layout { width, rows: height, stride }
     every y in 0..height {
       every x in 0..width {
-        backdrop.is_local_mean(result.backdrop_at(x, y), plate, shape, x, y, settings.tolerance)
+        spec color = result.backdrop_at(x, y).color
+        backdrop.is_local_mean(color, plate, shape, x, y, settings.tolerance)
       }
     }
   }
@@ -84,7 +90,8 @@ export fn Keyer.new(
   shape = Layout { width, rows: height, stride }
   if not shape.fits(plate.size) { fail :wrong_plate_size }
 
-  Keyer { width, height, settings, colors: backdrop.model(plate, shape, settings.tolerance) }
+  colors = backdrop.model(plate, shape, settings.tolerance)
+  Keyer { width, height, settings, colors, samples: backdrop.samples(plate, shape) }
 }
 
 // Keys `rows` rows in place, starting at row `top` of the frame. Each buffer holds just those rows.
@@ -152,6 +159,7 @@ export fn Keyer.key_strip(
     key_row(
       edit frame[in_frame..in_frame + @width],
       @colors[in_model..in_model + @width],
+      @samples[in_model..in_model + @width],
       mask[in_mask..in_mask + @width],
       edit similar[in_mask..in_mask + @width],
       @settings,
@@ -199,18 +207,22 @@ export fn Keyer.key_frame(
 simd fn key_row(
   edit row: [Pixel],
   colors: [Pixel],
+  samples: [Pixel],
   mask: [u8],
   edit similar: [u8],
   settings: Settings,
 ) {
-  require colors.size == row.size, mask.size == row.size, similar.size == row.size
+  require colors.size == row.size, samples.size == row.size
+  require mask.size == row.size, similar.size == row.size
   claim every x in 0..row.size {
-    spec keyed = pixel.key((old row)[x], colors[x], mask[x] != 0, settings)
+    spec behind = Backdrop { color: colors[x], sample: samples[x] }
+    spec keyed = pixel.key((old row)[x], behind, mask[x] != 0, settings)
     row[x] == keyed.pixel and similar[x] == mark(keyed)
   }
 
   for x in 0..row.size {
-    keyed = pixel.key(row[x], colors[x], mask[x] != 0, settings)
+    behind = Backdrop { color: colors[x], sample: samples[x] }
+    keyed = pixel.key(row[x], behind, mask[x] != 0, settings)
     row[x] = keyed.pixel
     similar[x] = mark(keyed)
   }
@@ -222,18 +234,18 @@ inline fn mark(keyed: Keyed) -> u8 {
   if keyed.is_too_similar { 255 } else { 0 }
 }
 
-// The model's color at this place in the frame.
-pub spec fn Keyer.backdrop_at(self, x: Int, y: Int) -> Pixel {
+// The model at this place in the frame.
+pub spec fn Keyer.backdrop_at(self, x: Int, y: Int) -> Backdrop {
   require 0 <= x < @width, 0 <= y < @height
 
-  @colors[y * @width + x]
+  Backdrop { color: @colors[y * @width + x], sample: @samples[y * @width + x] }
 }
 
-// Whether each channel of `color` is within `levels` of the backdrop's, at this place in the frame.
+// Whether `color` is within `levels` of the plate's pixel at this place, or of the average there.
 pub spec fn Keyer.is_near_backdrop(self, color: Pixel, x: Int, y: Int, levels: Int) -> Bool {
   require 0 <= x < @width, 0 <= y < @height
 
-  pixel.is_within(color, @backdrop_at(x, y), levels)
+  pixel.is_near(color, @backdrop_at(x, y), levels)
 }
 
 // What `color` becomes at this place in the frame, given its byte of the mask.

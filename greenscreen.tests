@@ -67,15 +67,15 @@ test "whatever the wall's texture, noise within the tolerance vanishes" (seed: u
   expect similar == filled_mask(0)
 }
 
-test "the keyer compares a frame with the plate's mean, and not with its noise" {
+test "a frame may match the plate's own pixel or the mean around it, and nothing else" {
   // The two pixels match each other, so the backdrop's green is 180.5 at both, which rounds up.
   plate = [rgb(40, 166, 60), rgb(40, 195, 60)]
   keyer = Keyer.new(plate, 2, 1, 2, Settings { tolerance: 30 })
-  green = each(140..=220)
+  green = each(130..=230)
   var frame = List.filled(2, rgb(40, green, 60)), similar = [u8(0); 2]
   keyer.key_strip(0, 1, edit frame, 2, [0; 2], edit similar)
-  for at, color in frame {
-    expect (color == pixel.transparent and similar[at] == 0) == (151 <= green <= 211)
+  for at, (lowest, highest) in [(136, 211), (151, 225)] {
+    expect (frame[at] == pixel.transparent and similar[at] == 0) == (lowest <= green <= highest)
   }
 }
 

@@ -1,6 +1,9 @@
-import ./pixel { Pixel }
+import ./pixel { Backdrop, Pixel }
 
 pub const wall = rgb(40, 180, 60)
+
+// A backdrop with no noise or texture.
+pub fn even(color: Pixel) -> Backdrop { Backdrop { color, sample: color } }
 
 pub fn rgb(red: Int, green: Int, blue: Int) -> Pixel { rgba(red, green, blue, 255) }
 

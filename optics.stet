@@ -3,7 +3,7 @@
 // `pixel.is_separated` restates the keying rule, and would share a mistake in it, so no claim here
 // mentions it. Those about glass and spill build a pixel from a known product, and get it back.
 
-import ./pixel { Pixel, Settings, is_within, key, part_of, share_of, tint_of }
+import ./pixel { Backdrop, Pixel, Settings, is_near, is_within, key, part_of, share_of, tint_of }
 
 // Whether the camera would see this, to the nearest level, where a product gives off `gray` in each
 // channel and `share` 255ths of the backdrop are added to it.
@@ -18,21 +18,22 @@ pub spec fn is_gray_over(seen: Pixel, gray: Int, backdrop: Pixel, share: Int) ->
 pub spec fn margin_on(backdrop: Pixel) -> Int { 255.ceil_div(max(tint_of(backdrop), 1)) }
 
 // Whether the backdrop is green, and the pixel is past the levels over which it would fade in.
-pub spec fn stands_out_on_green(seen: Pixel, backdrop: Pixel, settings: Settings) -> Bool {
-  tint_of(backdrop) >= 24 and not is_within(seen, backdrop, settings.tolerance + 7)
+pub spec fn stands_out_on_green(seen: Pixel, backdrop: Backdrop, settings: Settings) -> Bool {
+  tint_of(backdrop.color) >= 24 and not is_near(seen, backdrop, settings.tolerance + 7)
 }
 
 pub proof fn gray_is_recovered(
   seen: Pixel,
   gray: u8,
-  backdrop: Pixel,
+  backdrop: Backdrop,
   share: u8,
   settings: Settings,
 ) {
-  require is_gray_over(seen, gray, backdrop, share), stands_out_on_green(seen, backdrop, settings)
+  require is_gray_over(seen, gray, backdrop.color, share),
+    stands_out_on_green(seen, backdrop, settings)
 
   spec keyed = key(seen, backdrop, false, settings)
-  spec margin = margin_on(backdrop)
+  spec margin = margin_on(backdrop.color)
 
   // The backdrop's light comes off, and the product's own stays.
   claim is_within(keyed.pixel, Pixel { red: gray, green: gray, blue: gray, alpha: 255 }, margin)
@@ -48,22 +49,23 @@ pub proof fn gray_is_recovered(
 
   spec estimate = share_of(seen, backdrop, settings.tolerance)
   share_is_close(seen, gray, backdrop, share, settings)
-  part_is_close(backdrop.red, share, estimate, margin)
-  part_is_close(backdrop.green, share, estimate, margin)
-  part_is_close(backdrop.blue, share, estimate, margin)
+  part_is_close(backdrop.color.red, share, estimate, margin)
+  part_is_close(backdrop.color.green, share, estimate, margin)
+  part_is_close(backdrop.color.blue, share, estimate, margin)
   prove margin <= 11
 }
 
-proof fn share_is_close(seen: Pixel, gray: u8, backdrop: Pixel, share: u8, settings: Settings) {
-  require is_gray_over(seen, gray, backdrop, share), stands_out_on_green(seen, backdrop, settings)
+proof fn share_is_close(seen: Pixel, gray: u8, backdrop: Backdrop, share: u8, settings: Settings) {
+  require is_gray_over(seen, gray, backdrop.color, share),
+    stands_out_on_green(seen, backdrop, settings)
 
   spec estimate = share_of(seen, backdrop, settings.tolerance)
-  claim -margin_on(backdrop) <= estimate - share <= margin_on(backdrop)
+  claim -margin_on(backdrop.color) <= estimate - share <= margin_on(backdrop.color)
   claim 0 <= estimate <= 255
 
-  prove estimate == pixel.tint_share_of(seen, backdrop)
-  prove -255 < 255 * tint_of(seen) - tint_of(backdrop) * share < 255
-  prove margin_on(backdrop) * tint_of(backdrop) >= 255
+  prove estimate == pixel.tint_share_of(seen, backdrop.color)
+  prove -255 < 255 * tint_of(seen) - tint_of(backdrop.color) * share < 255
+  prove margin_on(backdrop.color) * tint_of(backdrop.color) >= 255
 }
 
 proof fn part_is_close(level: u8, a: Int, b: Int, margin: Int) {
@@ -75,10 +77,10 @@ proof fn part_is_close(level: u8, a: Int, b: Int, margin: Int) {
 pub proof fn a_quarter_of_the_wall_is_not_reported(
   seen: Pixel,
   gray: u8,
-  backdrop: Pixel,
+  backdrop: Backdrop,
   share: u8,
 ) {
-  require is_gray_over(seen, gray, backdrop, share), share <= 64
+  require is_gray_over(seen, gray, backdrop.color, share), share <= 64
   require stands_out_on_green(seen, backdrop, Settings {})
 
   claim not key(seen, backdrop, false, Settings {}).is_too_similar
@@ -88,22 +90,22 @@ pub proof fn a_quarter_of_the_wall_is_not_reported(
 
 // With the defaults, a product that isn't reported is still mostly there, and keeps most of its
 // color. The backdrop may be any color.
-pub proof fn no_product_is_spoiled_silently(seen: Pixel, backdrop: Pixel) {
+pub proof fn no_product_is_spoiled_silently(seen: Pixel, backdrop: Backdrop) {
   spec keyed = key(seen, backdrop, false, Settings {})
   spec out = keyed.pixel
 
-  claim if not keyed.is_too_similar and not is_within(seen, backdrop, 10) {
+  claim if not keyed.is_too_similar and not is_near(seen, backdrop, 10) {
     3 * out.alpha > 2 * 255
-      and 3 * (seen.red - out.red) <= backdrop.red + 1
-      and 3 * (seen.blue - out.blue) <= backdrop.blue + 1
-      and 3 * (seen.green - out.green - 32) <= backdrop.green + 1
+      and 3 * (seen.red - out.red) <= backdrop.color.red + 1
+      and 3 * (seen.blue - out.blue) <= backdrop.color.blue + 1
+      and 3 * (seen.green - out.green - 32) <= backdrop.color.green + 1
   }
 }
 
 // Nothing shows through a product on a gray floor. It only loses its tint, and a green one is
 // reported, whatever the settings.
-pub proof fn a_floor_makes_no_holes(seen: Pixel, floor: Pixel, settings: Settings) {
-  require tint_of(floor) < 24, not is_within(seen, floor, settings.tolerance + 7)
+pub proof fn a_floor_makes_no_holes(seen: Pixel, floor: Backdrop, settings: Settings) {
+  require tint_of(floor.color) < 24, not is_near(seen, floor, settings.tolerance + 7)
 
   spec keyed = key(seen, floor, false, settings)
 
@@ -116,7 +118,7 @@ pub proof fn a_floor_makes_no_holes(seen: Pixel, floor: Pixel, settings: Setting
 // its mark away. Neither changes anything else.
 pub proof fn the_shares_are_independent(
   seen: Pixel,
-  backdrop: Pixel,
+  backdrop: Backdrop,
   low: Settings,
   high: Settings,
 ) {

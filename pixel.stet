@@ -10,6 +10,11 @@ must not panic
 // On the way out, the color is premultiplied by it.
 pub data Pixel { red: u8, green: u8, blue: u8, alpha: u8 }
 
+// What's known of the backdrop at one place. `color` is an average, which has less noise and is
+// what gets subtracted. But it blurs a faint crease away, so a pixel may match `sample` instead,
+// which is the empty set's own pixel there.
+pub data Backdrop { color: Pixel, sample: Pixel }
+
 // Every value of each setting is allowed.
 pub data Settings {
   // A pixel matches the backdrop if no channel differs by more than this many levels. Set it a
@@ -47,6 +52,11 @@ pub spec fn is_within(a: Pixel, b: Pixel, levels: Int) -> Bool {
     and -levels <= a.blue - b.blue <= levels
 }
 
+// Whether `seen` is within `levels` of either of the backdrop's colors.
+pub spec fn is_near(seen: Pixel, backdrop: Backdrop, levels: Int) -> Bool {
+  is_within(seen, backdrop.color, levels) or is_within(seen, backdrop.sample, levels)
+}
+
 spec fn distance_of(a: Pixel, b: Pixel) -> Int {
   max((Int(a.red) - b.red).abs(), max((Int(a.green) - b.green).abs(), (Int(a.blue) - b.blue).abs()))
 }
@@ -56,8 +66,9 @@ spec fn distance_of(a: Pixel, b: Pixel) -> Int {
 
 // How much of the backdrop is in a pixel that doesn't match it. That's its part of the backdrop's
 // tint, or more if it's only just past the tolerance.
-pub spec fn share_of(seen: Pixel, backdrop: Pixel, tolerance: Int) -> Int {
-  max(tint_share_of(seen, backdrop), 255 - 32 * max(distance_of(seen, backdrop) - tolerance, 0))
+pub spec fn share_of(seen: Pixel, backdrop: Backdrop, tolerance: Int) -> Int {
+  distance = min(distance_of(seen, backdrop.color), distance_of(seen, backdrop.sample))
+  max(tint_share_of(seen, backdrop.color), 255 - 32 * max(distance - tolerance, 0))
 }
 
 pub spec fn tint_share_of(seen: Pixel, backdrop: Pixel) -> Int {
@@ -69,10 +80,15 @@ pub spec fn tint_share_of(seen: Pixel, backdrop: Pixel) -> Int {
 pub spec fn part_of(level: Int, share: Int) -> Int { (level * share + 127) / 255 }
 
 // Whether `keyed` is what an unprotected pixel that doesn't match the backdrop has to become.
-pub spec fn is_separated(keyed: Keyed, seen: Pixel, backdrop: Pixel, settings: Settings) -> Bool {
+pub spec fn is_separated(
+  keyed: Keyed,
+  seen: Pixel,
+  backdrop: Backdrop,
+  settings: Settings,
+) -> Bool {
   out = keyed.pixel
   share = share_of(seen, backdrop, settings.tolerance)
-  green_left = max(seen.green - part_of(backdrop.green, share), 0)
+  green_left = max(seen.green - part_of(backdrop.color.green, share), 0)
   opacity = if share <= settings.spill_share {
     255
   } else if share >= 2 * settings.spill_share {
@@ -81,17 +97,22 @@ pub spec fn is_separated(keyed: Keyed, seen: Pixel, backdrop: Pixel, settings: S
     255 - 2 * (share - settings.spill_share)
   }
 
-  out.red == max(seen.red - part_of(backdrop.red, share), 0)
-    and out.blue == max(seen.blue - part_of(backdrop.blue, share), 0)
+  out.red == max(seen.red - part_of(backdrop.color.red, share), 0)
+    and out.blue == max(seen.blue - part_of(backdrop.color.blue, share), 0)
     and out.green == min(green_left, max(out.red, out.blue))
     and out.alpha == max(opacity, max(out.red, out.blue))
     and keyed.is_too_similar == (share >= settings.similar_share or green_left - out.green > 32)
 }
 
 // This has no early return, so that a loop over a row can be vectorized.
-pub inline fn key(seen: Pixel, backdrop: Pixel, is_protected: Bool, settings: Settings) -> Keyed {
+pub inline fn key(
+  seen: Pixel,
+  backdrop: Backdrop,
+  is_protected: Bool,
+  settings: Settings,
+) -> Keyed {
   spec out = result.pixel
-  spec is_match = is_within(seen, backdrop, settings.tolerance)
+  spec is_match = is_near(seen, backdrop, settings.tolerance)
 
   claim if is_protected { out == Pixel { ..seen, alpha: 255 } }
   claim if not is_protected and is_match { out == transparent }
@@ -107,7 +128,7 @@ pub inline fn key(seen: Pixel, backdrop: Pixel, is_protected: Bool, settings: Se
 
   // A product that has no green tint, and is clearly not the backdrop, is left as it is. Only a
   // `similar_share` of 0, which marks everything, marks it.
-  claim if tint_of(seen) == 0 and not is_within(seen, backdrop, settings.tolerance + 7) {
+  claim if tint_of(seen) == 0 and not is_near(seen, backdrop, settings.tolerance + 7) {
     out == Pixel { ..seen, alpha: 255 }
       and (settings.similar_share == 0 or not result.is_too_similar)
   }
@@ -117,11 +138,11 @@ pub inline fn key(seen: Pixel, backdrop: Pixel, is_protected: Bool, settings: Se
     result.is_too_similar
   }
 
-  distance = distance_between(seen, backdrop)
-  share = max(share_by_tint(seen, backdrop), share_by_distance(distance, settings.tolerance))
-  red = subtract_share(seen.red, backdrop.red, share)
-  green = subtract_share(seen.green, backdrop.green, share)
-  blue = subtract_share(seen.blue, backdrop.blue, share)
+  distance = min(distance_between(seen, backdrop.color), distance_between(seen, backdrop.sample))
+  share = max(share_by_tint(seen, backdrop.color), share_by_distance(distance, settings.tolerance))
+  red = subtract_share(seen.red, backdrop.color.red, share)
+  green = subtract_share(seen.green, backdrop.color.green, share)
+  blue = subtract_share(seen.blue, backdrop.color.blue, share)
   green_limit = max(red, blue)
 
   // A highlight on glass is brighter than its share allows, and premultiplied color can't exceed

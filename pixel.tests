@@ -1,17 +1,31 @@
-import ./helpers { rgb, rgba, wall }
+import ./helpers { even, rgb, rgba, wall }
 
-fn on_wall(seen: Pixel) -> Keyed { key(seen, wall, false, Settings {}) }
+fn on_wall(seen: Pixel) -> Keyed { key(seen, even(wall), false, Settings {}) }
 
 fn separated(pixel: Pixel) -> Keyed { Keyed { pixel, is_too_similar: false } }
 
 test "a protected pixel keeps its color, even if that's the wall's" {
-  expect key(rgba(40, 180, 60, 7), wall, true, Settings {}) == separated(wall)
+  expect key(rgba(40, 180, 60, 7), even(wall), true, Settings {}) == separated(wall)
 }
 
 test "the wall vanishes up to the tolerance, and then fades in" {
   expect on_wall(wall) == separated(transparent)
   expect on_wall(rgb(50, 170, 70)) == separated(transparent)
   expect on_wall(rgb(50, 169, 70)) == Keyed { pixel: rgba(15, 12, 18, 32), is_too_similar: true }
+}
+
+test "a pixel fades in from the plate's own pixel as it does from the average" {
+  floor = Backdrop { color: rgb(120, 120, 120), sample: rgb(110, 120, 120) }
+  for (beyond, alpha) in [(0, 0), (1, 32), (4, 128), (7, 255), (8, 255)] {
+    red = each(100 - beyond, 130 + beyond)
+    expect key(rgb(red, 120, 120), floor, false, Settings {}).pixel.alpha == alpha
+  }
+}
+
+test "the plate's noise doesn't reach glass" {
+  glass = rgb(70, 140, 80)
+  expect key(glass, Backdrop { color: wall, sample: rgb(45, 172, 66) }, false, Settings {})
+    == on_wall(glass)
 }
 
 test "clothes with no green tint are untouched" {
@@ -64,26 +78,26 @@ test "green clothes are too similar" {
 
 test "where the set isn't green, only what matches it vanishes" {
   floor = rgb(120, 124, 120)
-  expect key(floor, floor, false, Settings {}) == separated(transparent)
+  expect key(floor, even(floor), false, Settings {}) == separated(transparent)
 
-  shoe_with_spill = key(rgb(30, 42, 30), floor, false, Settings {})
+  shoe_with_spill = key(rgb(30, 42, 30), even(floor), false, Settings {})
   expect shoe_with_spill == separated(rgb(30, 30, 30))
 
-  green_shoe = key(rgb(30, 140, 30), floor, false, Settings {})
+  green_shoe = key(rgb(30, 140, 30), even(floor), false, Settings {})
   expect green_shoe == Keyed { pixel: rgb(30, 30, 30), is_too_similar: true }
 }
 
 test "glass is seen through down to a backdrop with 24 levels of tint" {
   // This is half of the dim corner's light behind a gray veil.
   glass = rgb(55, 70, 58)
-  expect key(glass, rgb(10, 40, 16), false, Settings {})
+  expect key(glass, even(rgb(10, 40, 16)), false, Settings {})
     == Keyed { pixel: rgba(50, 50, 50, 128), is_too_similar: true }
-  expect key(glass, rgb(10, 39, 16), false, Settings {}) == separated(rgb(55, 58, 58))
+  expect key(glass, even(rgb(10, 39, 16)), false, Settings {}) == separated(rgb(55, 58, 58))
 }
 
 test "a product on a gray floor is reported once it loses over 32 levels of green" {
   green = each(30..=255)
-  expect key(rgb(30, green, 30), rgb(120, 124, 120), false, Settings {})
+  expect key(rgb(30, green, 30), even(rgb(120, 124, 120)), false, Settings {})
     == Keyed { pixel: rgb(30, 30, 30), is_too_similar: green > 62 }
 }
 
@@ -100,15 +114,15 @@ test "by default, spill is solid up to an eighth of the wall, and unreported up 
 test "the tolerance sets what vanishes" {
   tolerance = each(0, 10, 40)
   settings = Settings { tolerance: u8(tolerance) }
-  expect key(rgb(40, 180 - tolerance, 60), wall, false, settings) == separated(transparent)
-  expect key(rgb(40, 179 - tolerance, 60), wall, false, settings).pixel.alpha > 0
+  expect key(rgb(40, 180 - tolerance, 60), even(wall), false, settings) == separated(transparent)
+  expect key(rgb(40, 179 - tolerance, 60), even(wall), false, settings).pixel.alpha > 0
 }
 
 test "spill_share sets where transparency starts" {
   // This has 68/255 of the wall.
   seen = gray_with_tint(32)
   for (spill_share, alpha) in [(0, 187), (34, 187), (35, 189), (67, 253), (68, 255), (255, 255)] {
-    expect key(seen, wall, false, Settings { spill_share: u8(spill_share) }).pixel
+    expect key(seen, even(wall), false, Settings { spill_share: u8(spill_share) }).pixel
       == rgba(89, 84, 84, alpha)
   }
 }
@@ -117,7 +131,7 @@ test "similar_share sets what's reported, and leaves the picture alone" {
   // This has 170/255 of the wall.
   seen = gray_with_tint(80)
   similar_share = each(0..=255)
-  expect key(seen, wall, false, Settings { similar_share: u8(similar_share) })
+  expect key(seen, even(wall), false, Settings { similar_share: u8(similar_share) })
     == Keyed { pixel: rgba(73, 60, 60, 85), is_too_similar: similar_share <= 170 }
 }
 
@@ -125,13 +139,13 @@ fn swapped(pixel: Pixel) -> Pixel { Pixel { ..pixel, red: pixel.blue, blue: pixe
 
 test "BGRA gives what RGBA does" (seen: Pixel, other: Pixel, settings: Settings) {
   for backdrop in [wall, other] {
-    keyed = key(seen, backdrop, false, settings)
-    expect key(swapped(seen), swapped(backdrop), false, settings)
+    keyed = key(seen, even(backdrop), false, settings)
+    expect key(swapped(seen), even(swapped(backdrop)), false, settings)
       == Keyed { ..keyed, pixel: swapped(keyed.pixel) }
   }
 }
 
 test "the alpha that comes in is ignored" (seen: Pixel, alpha: u8, is_protected: Bool) {
-  expect key(Pixel { ..seen, alpha }, Pixel { ..wall, alpha }, is_protected, Settings {})
-    == key(seen, wall, is_protected, Settings {})
+  expect key(Pixel { ..seen, alpha }, even(Pixel { ..wall, alpha }), is_protected, Settings {})
+    == key(seen, even(wall), is_protected, Settings {})
 }

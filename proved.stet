@@ -131,7 +131,7 @@ pub fn keyer_that_matches(
   keyer = Keyer.new(plate, i32(shape.width), i32(shape.rows), i32(shape.stride), settings)
   proof backdrop.the_mean_is_no_farther(
     seen,
-    keyer.backdrop_at(x, y),
+    keyer.backdrop_at(x, y).color,
     plate,
     shape,
     x,

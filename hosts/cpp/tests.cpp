@@ -25,6 +25,10 @@ namespace {
 constexpr Pixel wall{40, 180, 60, 255};
 constexpr Pixel transparent{0, 0, 0, 0};
 
+int distance(Pixel a, Pixel b) {
+  return std::max({std::abs(a.red - b.red), std::abs(a.green - b.green), std::abs(a.blue - b.blue)});
+}
+
 // A noisy plate, and a frame that mixes its colors, colors near them and any colors at all.
 struct Confetti {
   Confetti(int width, int height, int stride)
@@ -65,6 +69,9 @@ void test_the_rules_hold(int width, int height, int stride) {
     } else {
       EXPECT(out.green <= seen.green && out.green <= std::max(out.red, out.blue));
       EXPECT(empty_set[at] == transparent);
+      if (distance(seen, shot.plate[at]) <= default_settings().tolerance) {
+        EXPECT(out == transparent && similar[y * width + x] == 0);
+      }
     }
   }
 }
