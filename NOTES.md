@@ -1,6 +1,17 @@
 # Notes
 
 ## Open questions about the spec
+- **Does the channel film colored glass or sheer colored cloth?** Blue glass that lets half of the wall
+  through comes out as solid teal, and a red veil as solid olive, with no mark. One frame can't tell
+  them from cloth of those colors. Keying them would need another input, such as the product's color.
+- **Should pale green clothes be reported?** With the defaults, mint (180, 215, 185) turns gray and a
+  quarter see-through, and olive turns brown and 29% see-through, with no mark. A `similar_share` of 33
+  marks whatever is see-through at all, but also marks spill that's over an eighth of the wall.
+- **Should green stripes and straps be reported as areas?** A shirt that's half thin green stripes is
+  keyed full of holes, and they're marked in `similar`, but it gets no area. Nor may a green strap that's
+  up to 8 pixels wide. Asking for less than half of a tile would report ordinary soft edges too.
+- **Is any of the wall too dark to count as green?** Where its tint is under 24 levels, glass in front of
+  it comes out solid with no mark. Nothing warns of such a corner, since a gray floor is allowed.
 - **Which pixel format does the studio use?** The spec doesn't say. The library takes 8-bit RGBA or
   BGRA, and works on the levels as they are, with no gamma conversion. Y'CbCr and 10-bit video have
   to be converted by the studio's program.

@@ -55,12 +55,21 @@ color greenish, as on skin or red cloth, stays, and the blurred edge of a strong
 comes out more solid and duller than it really is. On yellow, spill is overestimated, so the cloth
 turns slightly see-through a little sooner than a gray one would.
 
+**An empty report doesn't mean that the key is right.** With the defaults, these may get no area:
+
+- Red or blue glass and sheer cloth, which can come out solid, with the wall's light in their color.
+- Pale mint or olive cloth, which loses its green and up to a third of its opacity. Protect it.
+- Thin green stripes, which turn into holes. They're marked in `similar`, but fill no more than half
+  of a tile. Protect them too.
+- A product within the tolerance of the backdrop, which vanishes unless it's protected.
+- Glass in front of a gray floor or a very dark part of the wall, which comes out solid.
+
 ## What's proved
 
 The model has two colors for each place: the empty set's own pixel, and the mean around it. A pixel
 *matches* if it's within the tolerance of either, and *stands out* if it's 8 levels or more beyond the
-tolerance of both. Anywhere else, the backdrop's color is the mean. A color's *tint* is how far its
-green is above both its red and its blue.
+tolerance of both. What's subtracted from a pixel is a share of the mean. A color's *tint* is how far
+its green is above both its red and its blue.
 
 **Each pixel,** for every frame, mask and setting (proved.stet, pixel.stet and the exports' claims):
 
@@ -90,8 +99,9 @@ green is above both its red and its blue.
 - Raising `spill_share` can only make a pixel more opaque, and raising `similar_share` can only take
   its mark away. Neither changes its premultiplied color.
 
-The claims about gray suppose that light adds up in the frame's levels, with no noise, and that the
-mean is the backdrop's true color. They say nothing about colored glass, or spill on colored cloth.
+The claims about gray suppose that light adds up in the frame's levels, with no noise and no channel
+clipped at 255, and that the mean is the backdrop's true color. They say nothing about colored glass,
+or spill on colored cloth.
 
 **The model** (the claims on `Keyer.new`, and proved.stet):
 

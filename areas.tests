@@ -33,6 +33,12 @@ test "a soft edge is an area where it turns a corner, or fills a tile that's cut
   expect areas_in(13, 8, (x, _) => x >= 10) == [area(8, 0, 5, 8)]
 }
 
+test "stripes on half of a cloth aren't an area, nor is a strap that two tiles share evenly" {
+  expect areas_in(64, 64, (_, y) => y % 8 < 4) == []
+  expect areas_in(64, 64, (x, _) => 4 <= x < 12) == []
+  expect areas_in(64, 64, (x, _) => 4 <= x < 13) == [area(8, 0, 8, 64)]
+}
+
 test "a patch of 12 by 12 is found wherever it is" {
   left = each(0..8)
   top = each(0..8)

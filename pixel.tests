@@ -76,6 +76,19 @@ test "green clothes are too similar" {
   expect on_wall(each(mint, bottle_green, lime)).is_too_similar
 }
 
+test "by default, pale mint and olive cloth fade and lose their green with no mark" {
+  (mint, olive) = (rgb(180, 215, 185), rgb(107, 142, 35))
+  expect on_wall(mint) == separated(rgba(170, 170, 170, 193))
+  expect on_wall(olive) == separated(rgba(95, 90, 18, 181))
+  expect key(each(mint, olive), even(wall), false, Settings { similar_share: 33 }).is_too_similar
+}
+
+test "red or blue glass is taken for something solid, with the wall's light in it" {
+  // These are half of the wall behind half of (205, 40, 60) and of (30, 60, 200).
+  glass = each(rgb(123, 110, 60), rgb(35, 120, 130))
+  expect on_wall(glass) == separated(glass)
+}
+
 test "where the set isn't green, only what matches it vanishes" {
   floor = rgb(120, 124, 120)
   expect key(floor, even(floor), false, Settings {}) == separated(transparent)
