@@ -1,24 +1,12 @@
 # Notes
 
 ## Open questions about the spec
-- **Does the channel film colored glass or sheer colored cloth?** Blue glass that lets half of the wall
-  through comes out as solid teal, and a red veil as solid olive, with no mark. One frame can't tell
-  them from cloth of those colors. Keying them would need another input, such as the product's color.
 - **Should pale green clothes be reported?** With the defaults, mint (180, 215, 185) turns gray and a
   quarter see-through, and olive turns brown and 29% see-through, with no mark. A `similar_share` of 33
   marks whatever is see-through at all, but also marks spill that's over an eighth of the wall.
 - **Should green stripes and straps be reported as areas?** A shirt that's half thin green stripes is
   keyed full of holes, and they're marked in `similar`, but it gets no area. Nor may a green strap that's
   up to 8 pixels wide. Asking for less than half of a tile would report ordinary soft edges too.
-- **Is any of the wall too dark to count as green?** Where its tint is under 24 levels, glass in front of
-  it comes out solid with no mark. Nothing warns of such a corner, since a gray floor is allowed.
-- **Which pixel format does the studio use?** The spec doesn't say. The library takes 8-bit RGBA or
-  BGRA, and works on the levels as they are, with no gamma conversion. Y'CbCr and 10-bit video have
-  to be converted by the studio's program.
-- **Does the compositor expect premultiplied color?** The library writes it, because that's what
-  subtracting the backdrop's share leaves. Dividing by the alpha afterward could raise the green.
-- **Should clear glass be reported as too similar?** It is, since one frame can't tell clear glass
-  from a pale green product. A shadow on the wall is reported for the same reason.
 
 ## Rules that must always hold
 1. A protected pixel stays fully opaque, with exactly its original color.
@@ -35,7 +23,10 @@
 9. Light spill on a gray or white product makes no hole in it, and isn't marked as too similar.
 
 ## Other rules that a user would notice
-- The alpha of the frame and the plate is ignored on the way in.
+- The alpha of the frame and the plate is ignored on the way in. Levels are used as they are, with no
+  gamma conversion.
+- Clear glass and a shadow on the wall are reported as too similar, since one frame can't tell them
+  from a green product.
 - The mask is all or nothing. A protected pixel keeps its spill, and is never marked as too similar.
 - A product that matches the backdrop within the tolerance vanishes with no report, unless it's
   protected. Nothing in a frame tells it from the wall.

@@ -62,7 +62,8 @@ turns slightly see-through a little sooner than a gray one would.
 - Thin green stripes, which turn into holes. They're marked in `similar`, but fill no more than half
   of a tile. Protect them too.
 - A product within the tolerance of the backdrop, which vanishes unless it's protected.
-- Glass in front of a gray floor or a very dark part of the wall, which comes out solid.
+- Glass in front of a gray floor or a very dark part of the wall, which comes out solid. Light the wall
+  so that its green is everywhere at least 24 levels above its red and blue.
 
 ## What's proved
 
