@@ -21,6 +21,7 @@
 8. Wherever a patch of 12 by 12 pixels is marked, an area is reported. No area is reported without
    a tile that's more than half marked.
 9. Light spill on a gray or white product makes no hole in it, and isn't marked as too similar.
+10. A frame is keyed in time for live video, so `key_row` keeps its vector code.
 
 ## Other rules that a user would notice
 - The alpha of the frame and the plate is ignored on the way in. Levels are used as they are, with no

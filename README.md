@@ -130,6 +130,9 @@ or spill on colored cloth.
 - How much noise the model's mean removes, and which problem a refusal names.
 - The C++ header, the compiled vector code and keying from several threads, by test/hosts.sh. The
   proofs are about the Stet source, and stop at the C interface.
+- That keying keeps its vector code, by test/speed.sh. It reads the compiler's notes, and counts the
+  instructions that a frame takes, so a busy machine makes no difference. The count needs valgrind and
+  AVX2, and without them the script says that it was skipped.
 
 All the tests use drawn pictures, and none uses real footage.
 

@@ -1,0 +1,29 @@
+#!/bin/sh
+# Checks that keying keeps its vector code, without which a frame is too slow for live video. Nothing
+# is timed, so a busy machine gets the same answer. It runs in the package's folder.
+set -eu
+
+out=dist/speed
+mkdir -p $out
+
+# The compiler says why a `simd` function's loop stayed scalar.
+stet build --lib c greenscreen.stet -o $out -v > $out/build.txt 2>&1 || { cat $out/build.txt; exit 1; }
+if grep -E '^(not vectorized|one item at a time)' $out/build.txt; then exit 1; fi
+
+# It says nothing of a loop in any other function, or of slow vector code, so count what's run too.
+if ! command -v valgrind > /dev/null || ! grep -qsw avx2 /proc/cpuinfo; then
+  echo "Counting instructions needs valgrind and AVX2." > "${SKIP_FILE:-/dev/stderr}"
+  exit 0
+fi
+
+c++ -std=c++20 -O2 -Wall -Wextra -Werror -I$out hosts/cpp/speed.cpp $out/libgreenscreen.a -pthread \
+  -o $out/speed
+pixels=$(valgrind -q --tool=callgrind --toggle-collect='*Keyer_key_frame' \
+  --callgrind-out-file=$out/counts.txt $out/speed)
+per_pixel=$(($(sed -n 's/^totals: //p' $out/counts.txt) / pixels))
+
+# Vector code takes about 15, and scalar code over 100. A 0 means that the call wasn't found.
+limit=24
+echo "key_frame took $per_pixel instructions a pixel, and may take $limit."
+test "$per_pixel" -gt 0
+test "$per_pixel" -le $limit
