@@ -149,6 +149,47 @@ test "a green product is reported until it's protected" {
   }
 }
 
+fn is_in_square(at: Int) -> Bool { 16 <= at % 64 < 48 and 16 <= at / 64 < 48 }
+
+// A picture of 64 by 64, with a square of 32 by 32 in its middle.
+fn with_square<T: Copy>(inside: T, outside: T) -> List<T> {
+  List.filled_by(64 * 64, at => if is_in_square(at) { inside } else { outside })
+}
+
+const square = Area { left: 16, top: 16, width: 32, height: 32 }
+
+fn keyer_for_square(settings: Settings) -> Keyer {
+  Keyer.new(with_square(wall, wall), 64, 64, 64, settings)
+}
+
+const mint = rgb(180, 215, 185)
+const olive = rgb(107, 142, 35)
+const pale_cloths = [(mint, rgba(170, 170, 170, 193)), (olive, rgba(95, 90, 18, 181))]
+
+test "pale green cloth fades, and is reported" {
+  (cloth, faded) = each(pale_cloths)
+  keyer = keyer_for_square(default_settings())
+  var frame = with_square(cloth, wall), similar = [u8(9); 4096]
+  expect keyer.key_frame(edit frame, 64, [0; 4096], edit similar) == [square]
+  expect frame == with_square(faded, pixel.transparent) and similar == with_square(u8(255), 0)
+}
+
+test "with a similar_share of 85, pale green cloth fades with no report" {
+  (cloth, faded) = each(pale_cloths)
+  keyer = keyer_for_square(Settings { similar_share: 85 })
+  var frame = with_square(cloth, wall), similar = [u8(9); 4096]
+  expect keyer.key_frame(edit frame, 64, [0; 4096], edit similar) == []
+  expect frame == with_square(faded, pixel.transparent) and similar == [0; 4096]
+}
+
+test "pale green cloth that's protected keeps its color, with no report" {
+  cloth = each(mint, olive)
+  keyer = keyer_for_square(default_settings())
+  var frame = with_square(cloth, wall), similar = [u8(9); 4096]
+  expect keyer.key_frame(edit frame, 64, with_square(u8(1), 0), edit similar) == []
+  expect frame == with_square(cloth, pixel.transparent) and similar == [0; 4096]
+}
+
 test "a frame's padding is left alone" {
   keyer = Keyer.new(List.filled(4, wall), 2, 2, 2, Settings {})
   var frame = List.filled(each(5, 6), wall), similar = [u8(0); 4]

@@ -124,6 +124,11 @@ test "by default, spill is solid up to an eighth of the wall, and unreported up 
   expect keyed.is_too_similar == (levels >= 40)
 }
 
+test "by default, the mark starts at the level where a pixel turns see-through" {
+  expect on_wall(gray_with_tint(15)) == separated(rgb(95, 93, 93))
+  expect on_wall(gray_with_tint(16)) == Keyed { pixel: rgba(95, 92, 92, 251), is_too_similar: true }
+}
+
 test "the tolerance sets what vanishes" {
   tolerance = each(0, 10, 40)
   settings = Settings { tolerance: u8(tolerance) }
