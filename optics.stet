@@ -102,6 +102,20 @@ pub proof fn no_product_is_spoiled_silently(seen: Pixel, backdrop: Backdrop) {
   }
 }
 
+// With the defaults, a product that isn't reported is solid, and keeps nearly all of its color. The
+// backdrop may be any color.
+pub proof fn no_product_fades_silently(seen: Pixel, backdrop: Backdrop) {
+  spec keyed = key(seen, backdrop, false, Settings {})
+  spec out = keyed.pixel
+
+  claim if not keyed.is_too_similar and not is_near(seen, backdrop, 10) {
+    out.alpha == 255
+      and seen.red - out.red <= backdrop.color.red / 8 + 1
+      and seen.blue - out.blue <= backdrop.color.blue / 8 + 1
+      and seen.green - out.green - 32 <= backdrop.color.green / 8 + 1
+  }
+}
+
 // Nothing shows through a product on a gray floor. It only loses its tint, and a green one is
 // reported, whatever the settings.
 pub proof fn a_floor_makes_no_holes(seen: Pixel, floor: Backdrop, settings: Settings) {

@@ -3,7 +3,7 @@
 
 import ./areas
 import ./backdrop
-import ./greenscreen { Area, Keyer, Length, Pixel, Settings }
+import ./greenscreen { Area, Keyer, Length, Pixel, Settings, default_settings }
 import ./layout { Layout }
 import ./pixel { Keyed, is_separated, is_within }
 
@@ -48,6 +48,17 @@ pub fn keyed_frame(keyer: Keyer, seen: [Pixel], stride: i32, mask: [u8], stale: 
           and (mask[y * keyer.width + x] != 0
             or keyer.is_near_backdrop(before, x, y, keyer.settings.tolerance)
             or is_separated(keyed, before, keyer.backdrop_at(x, y), keyer.settings))
+      }
+    }
+  }
+
+  // With the defaults, whatever is partly see-through is marked.
+  claim if succeeds and keyer.settings == default_settings() {
+    every y in 0..keyer.height {
+      every x in 0..keyer.width {
+        if 0 < result.frame[y * stride + x].alpha < 255 {
+          result.similar[y * keyer.width + x] == 255
+        }
       }
     }
   }
