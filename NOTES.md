@@ -1,9 +1,6 @@
 # Notes
 
 ## Open questions about the spec
-- **Should pale green clothes be reported?** With the defaults, mint (180, 215, 185) turns gray and a
-  quarter see-through, and olive turns brown and 29% see-through, with no mark. A `similar_share` of 33
-  marks whatever is see-through at all, but also marks spill that's over an eighth of the wall.
 - **Should green stripes and straps be reported as areas?** A shirt that's half thin green stripes is
   keyed full of holes, and they're marked in `similar`, but it gets no area. Nor may a green strap that's
   up to 8 pixels wide. Asking for less than half of a tile would report ordinary soft edges too.
@@ -16,11 +13,13 @@
 3. Removing spill never adds green.
 4. Keying a frame in strips gives the same bytes as keying it whole.
 5. A product with no green in it, and unlike the backdrop, stays solid and keeps its color.
-6. Nothing that can be told from the backdrop fades far without being marked as too similar.
+6. Nothing that can be told from the backdrop fades far without being marked as too similar. With the
+   defaults, every pixel that comes out partly see-through is marked.
 7. A call with the wrong sizes is refused and changes nothing. It never crashes the studio's program.
 8. Wherever a patch of 12 by 12 pixels is marked, an area is reported. No area is reported without
    a tile that's more than half marked.
-9. Light spill on a gray or white product makes no hole in it, and isn't marked as too similar.
+9. Light spill on a gray or white product makes no hole in it, and isn't marked as too similar. With
+   the defaults, spill is light up to about an eighth of the wall.
 10. A frame is keyed in time for live video, so `key_row` keeps its vector code.
 
 ## Other rules that a user would notice

@@ -45,7 +45,7 @@ int main() {
 |-|-|-|
 | `tolerance` | 10 | How many levels a channel may differ by and still match the backdrop. The empty set always vanishes if two pictures of it never differ by more |
 | `spill_share` | 32 | The share of the backdrop, in 255ths, up to which a pixel is solid with spill on it |
-| `similar_share` | 85 | The share, in 255ths, from which a pixel that doesn't match is too similar |
+| `similar_share` | 33 | The share, in 255ths, from which a pixel that doesn't match is too similar. One more than `spill_share` marks whatever is partly see-through, including spill of over an eighth of the wall. 85 overlooks spill up to a third, but also pale mint or olive cloth, which then fades with no report |
 
 On one core of a Xeon with AVX2, a 1080p frame takes about 5 ms and a 4K one 20 ms. Making a Keyer
 takes about 0.3 s and 1 s.
@@ -58,7 +58,8 @@ turns slightly see-through a little sooner than a gray one would.
 **An empty report doesn't mean that the key is right.** With the defaults, these may get no area:
 
 - Red or blue glass and sheer cloth, which can come out solid, with the wall's light in their color.
-- Pale mint or olive cloth, which loses its green and up to a third of its opacity. Protect it.
+- Green cloth that's so pale that it stays opaque. It's taken for spill, and loses its green tint,
+  which is up to 15 levels on a wall of (40, 180, 60), or 32 on a gray floor. Protect it.
 - Thin green stripes, which turn into holes. They're marked in `similar`, but fill no more than half
   of a tile. Protect them too.
 - A product within the tolerance of the backdrop, which vanishes unless it's protected.
@@ -83,6 +84,7 @@ its green is above both its red and its blue.
 - A pixel that stands out and has no tint stays opaque and keeps its color. It isn't marked, unless
   `similar_share` is 0.
 - An unprotected pixel that doesn't match, and loses `similar_share` of its opacity or more, is marked.
+- With the defaults, every pixel that comes out partly see-through is marked.
 - Any strip gets the same bytes as its rows do in the whole frame, in both the frame and `similar`.
 
 **What that does to an unprotected product** (optics.stet):
@@ -92,9 +94,12 @@ its green is above both its red and its blue.
   of (40, 180, 60) and 11 at worst. So does its opacity, if it has no highlight and lets through at
   least twice `spill_share` plus the margin.
 - Spill on it leaves it opaque up to `spill_share` less the margin, and unmarked below
-  `similar_share` less the margin. With the defaults, a quarter of the wall's light is never marked.
-- With the defaults, a pixel of any color that doesn't match and isn't marked stays over two thirds
-  opaque. It loses at most a third of the backdrop's color, and 32 more levels of green.
+  `similar_share` less the margin. With the defaults, a twelfth of the wall's light leaves it opaque
+  and unmarked. With a `similar_share` of 85 instead, a quarter is never marked.
+- With the defaults, a pixel of any color that doesn't match and isn't marked stays fully opaque. It
+  loses at most an eighth of the backdrop's color, to within a level, and 32 more levels of green.
+  With a `similar_share` of 85 instead, it stays over two thirds opaque, and loses at most a third of
+  the backdrop's color, and those 32 levels.
 - On a backdrop with less tint than 24, a pixel that stands out stays opaque and only loses its tint.
   It's marked if that was over 32 levels.
 - Raising `spill_share` can only make a pixel more opaque, and raising `similar_share` can only take

@@ -89,7 +89,7 @@ test "the bright corner's green isn't the backdrop in the dark corner" {
 }
 
 test "the defaults are those in README.md" {
-  expect default_settings() == Settings { tolerance: 10, spill_share: 32, similar_share: 85 }
+  expect default_settings() == Settings { tolerance: 10, spill_share: 32, similar_share: 33 }
 }
 
 test "any byte but 0 protects a pixel" (protection: u8) {

@@ -73,7 +73,27 @@ proof fn part_is_close(level: u8, a: Int, b: Int, margin: Int) {
   claim -margin <= part_of(level, a) - part_of(level, b) <= margin
 }
 
-// With the defaults, light spill is never reported, on any green wall.
+// With the defaults, light spill makes no hole and is never reported, on any green wall.
+pub proof fn a_twelfth_of_the_wall_is_not_reported(
+  seen: Pixel,
+  gray: u8,
+  backdrop: Backdrop,
+  share: u8,
+) {
+  require is_gray_over(seen, gray, backdrop.color, share), 12 * Int(share) <= 255
+  require stands_out_on_green(seen, backdrop, Settings {})
+
+  spec keyed = key(seen, backdrop, false, Settings {})
+
+  claim keyed.pixel.alpha == 255 and not keyed.is_too_similar
+
+  gray_is_recovered(seen, gray, backdrop, share, Settings {})
+}
+
+// For a studio that would rather miss pale green cloth than be told of heavy spill.
+const lenient = Settings { similar_share: 85 }
+
+// With those settings, far more spill goes unreported.
 pub proof fn a_quarter_of_the_wall_is_not_reported(
   seen: Pixel,
   gray: u8,
@@ -81,17 +101,17 @@ pub proof fn a_quarter_of_the_wall_is_not_reported(
   share: u8,
 ) {
   require is_gray_over(seen, gray, backdrop.color, share), share <= 64
-  require stands_out_on_green(seen, backdrop, Settings {})
+  require stands_out_on_green(seen, backdrop, lenient)
 
-  claim not key(seen, backdrop, false, Settings {}).is_too_similar
+  claim not key(seen, backdrop, false, lenient).is_too_similar
 
-  gray_is_recovered(seen, gray, backdrop, share, Settings {})
+  gray_is_recovered(seen, gray, backdrop, share, lenient)
 }
 
-// With the defaults, a product that isn't reported is still mostly there, and keeps most of its
+// With those settings, a product that isn't reported is still mostly there, and keeps most of its
 // color. The backdrop may be any color.
 pub proof fn no_product_is_spoiled_silently(seen: Pixel, backdrop: Backdrop) {
-  spec keyed = key(seen, backdrop, false, Settings {})
+  spec keyed = key(seen, backdrop, false, lenient)
   spec out = keyed.pixel
 
   claim if not keyed.is_too_similar and not is_near(seen, backdrop, 10) {

@@ -23,8 +23,8 @@ pub data Settings {
   // A share of the backdrop up to this, in 255ths, is spill on something solid, which stays opaque.
   spill_share: u8 = 32,
   // A pixel that doesn't match the backdrop, and still has this share of it or more, in 255ths, is
-  // too similar to separate.
-  similar_share: u8 = 85,
+  // too similar to separate. One more than `spill_share` marks whatever is partly see-through.
+  similar_share: u8 = 33,
 }
 
 pub data Keyed { pixel: Pixel, is_too_similar: Bool }

@@ -76,11 +76,12 @@ test "green clothes are too similar" {
   expect on_wall(each(mint, bottle_green, lime)).is_too_similar
 }
 
-test "by default, pale mint and olive cloth fade and lose their green with no mark" {
-  (mint, olive) = (rgb(180, 215, 185), rgb(107, 142, 35))
-  expect on_wall(mint) == separated(rgba(170, 170, 170, 193))
-  expect on_wall(olive) == separated(rgba(95, 90, 18, 181))
-  expect key(each(mint, olive), even(wall), false, Settings { similar_share: 33 }).is_too_similar
+test "pale mint and olive cloth fade and are marked, but not with a similar_share of 85" {
+  mint = (rgb(180, 215, 185), rgba(170, 170, 170, 193))
+  olive = (rgb(107, 142, 35), rgba(95, 90, 18, 181))
+  (cloth, faded) = each(mint, olive)
+  expect on_wall(cloth) == Keyed { pixel: faded, is_too_similar: true }
+  expect key(cloth, even(wall), false, Settings { similar_share: 85 }) == separated(faded)
 }
 
 test "red or blue glass is taken for something solid, with the wall's light in it" {
@@ -117,10 +118,16 @@ test "a product on a gray floor is reported once it loses over 32 levels of gree
 // The wall's tint is 120, so each 8 levels of tint are 17/255 of the wall.
 fn gray_with_tint(levels: Int) -> Pixel { rgb(100, 100 + levels, 100) }
 
-test "by default, spill is solid up to an eighth of the wall, and unreported up to a third" {
+test "by default, spill is solid and unreported up to an eighth of the wall" {
   levels = each(0..=120)
   keyed = on_wall(gray_with_tint(levels))
   expect (keyed.pixel.alpha == 255) == (levels < 16)
+  expect keyed.is_too_similar == (levels >= 16)
+}
+
+test "with a similar_share of 85, spill is unreported up to a third of the wall" {
+  levels = each(0..=120)
+  keyed = key(gray_with_tint(levels), even(wall), false, Settings { similar_share: 85 })
   expect keyed.is_too_similar == (levels >= 40)
 }
 

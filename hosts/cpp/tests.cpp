@@ -157,8 +157,9 @@ void test_the_settings_reach_the_library() {
     return std::pair<int, int>(frame[0].alpha, similar[0]);
   };
   Settings defaults = default_settings();
-  EXPECT(defaults.tolerance == 10 && defaults.spill_share == 32 && defaults.similar_share == 85);
-  EXPECT(keyed_with(defaults) == std::pair(187, 0));
+  EXPECT(defaults.tolerance == 10 && defaults.spill_share == 32 && defaults.similar_share == 33);
+  EXPECT(keyed_with(defaults) == std::pair(187, 255));
+  EXPECT(keyed_with({.tolerance = 10, .spill_share = 32, .similar_share = 85}) == std::pair(187, 0));
   EXPECT(keyed_with({.tolerance = 60, .spill_share = 32, .similar_share = 85}) == std::pair(0, 0));
   EXPECT(keyed_with({.tolerance = 10, .spill_share = 68, .similar_share = 85}) == std::pair(255, 0));
   EXPECT(keyed_with({.tolerance = 10, .spill_share = 32, .similar_share = 68}) == std::pair(187, 255));
