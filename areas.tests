@@ -33,8 +33,36 @@ test "a soft edge is an area where it turns a corner, or fills a tile that's cut
   expect areas_in(13, 8, (x, _) => x >= 10) == [area(8, 0, 5, 8)]
 }
 
-test "stripes on half of a cloth aren't an area, nor is a strap that two tiles share evenly" {
-  expect areas_in(64, 64, (_, y) => y % 8 < 4) == []
+test "a block of 3 by 3 tiles counts once each is a quarter marked" {
+  expect areas_in(24, 24, (_, y) => y % 4 == 0) == [area(0, 0, 24, 24)]
+
+  cleared = (each(0..24), 4 * each(0..6))
+  expect areas_in(24, 24, (x, y) => y % 4 == 0 and (x, y) != cleared) == []
+}
+
+test "a block may have tiles that are cut short, but needs all nine" {
+  expect areas_in(20, 20, (_, y) => y % 4 == 0) == [area(0, 0, 20, 20)]
+  expect areas_in(24, 16, (_, y) => y % 4 == 0) == []
+  expect areas_in(16, 24, (_, y) => y % 4 == 0) == []
+}
+
+fn areas_of_stripes_and_tile(column: Int, row: Int) -> List<Area> {
+  areas_in(40, 32, (x, y) => (x < 24 and y < 24 and y % 4 == 0) or (x / 8, y / 8) == (column, row))
+}
+
+test "a block and a full tile are one area if they touch" {
+  expect areas_of_stripes_and_tile(3, 3) == [area(0, 0, 32, 32)]
+  expect areas_of_stripes_and_tile(4, 3) == [area(0, 0, 24, 24), area(32, 24, 8, 8)]
+}
+
+test "a straight band that's 4 pixels wide isn't an area, wherever it lies" {
+  start = each(0..=60)
+  expect areas_in(64, 64, (x, _) => 0 <= x - start < 4) == []
+  expect areas_in(64, 64, (_, y) => 0 <= y - start < 4) == []
+}
+
+test "stripes on half of a cloth are an area, but a strap that two tiles share evenly isn't" {
+  expect areas_in(64, 64, (_, y) => y % 8 < 4) == [area(0, 0, 64, 64)]
   expect areas_in(64, 64, (x, _) => 4 <= x < 12) == []
   expect areas_in(64, 64, (x, _) => 4 <= x < 13) == [area(8, 0, 8, 64)]
 }

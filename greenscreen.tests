@@ -190,6 +190,31 @@ test "pale green cloth that's protected keeps its color, with no report" {
   expect frame == with_square(cloth, pixel.transparent) and similar == [0; 4096]
 }
 
+// A white shirt with green stripes, which take up some of every 8 rows.
+fn striped_square(green_rows: Int) -> List<Pixel> {
+  List.filled_by(64 * 64, at => {
+    if not is_in_square(at) { return wall }
+    if at / 64 % 8 < green_rows { rgb(30, 140, 70) } else { rgb(228, 228, 228) }
+  })
+}
+
+test "a shirt is reported if a quarter of it is green stripes, whole or in strips" {
+  (green_rows, reported) = each((4, true), (2, true), (1, false))
+  expected: List<Area> = if reported { [square] } else { [] }
+  keyer = keyer_for_square(default_settings())
+  var frame = striped_square(green_rows), similar = [u8(9); 4096]
+  expect keyer.key_frame(edit frame, 64, [0; 4096], edit similar) == expected
+
+  frame = striped_square(green_rows)
+  similar.fill(9)
+  for top in 0..64 by 4 {
+    (from, to) = (top * 64, (top + 4) * 64)
+    keyer.key_strip(i32(top), 4, edit frame[from..to], 64, [0; 256], edit similar[from..to])
+  }
+
+  expect keyer.find_areas(similar) == expected
+}
+
 test "a frame's padding is left alone" {
   keyer = Keyer.new(List.filled(4, wall), 2, 2, 2, Settings {})
   var frame = List.filled(each(5, 6), wall), similar = [u8(0); 4]
