@@ -28,12 +28,40 @@ spec fn marks_in_column(similar: [u8], width: Int, x: Int, top: Int, bottom: Int
   range_list(top, bottom).count(y => (similar.get(y * width + x) else 0) != 0)
 }
 
-// Whether more than half of a tile's pixels are marked.
-pub spec fn is_similar_tile(similar: [u8], width: Int, height: Int, column: Int, row: Int) -> Bool {
+spec fn marks_in_tile(similar: [u8], width: Int, height: Int, column: Int, row: Int) -> Int {
   (left, right) = (8 * column, min(8 * column + 8, width))
   (top, bottom) = (8 * row, min(8 * row + 8, height))
-  2 * range_list(left, right).sum(x => marks_in_column(similar, width, x, top, bottom))
-    > (right - left) * (bottom - top)
+  range_list(left, right).sum(x => marks_in_column(similar, width, x, top, bottom))
+}
+
+spec fn pixels_in_tile(width: Int, height: Int, column: Int, row: Int) -> Int {
+  (min(8 * column + 8, width) - 8 * column) * (min(8 * row + 8, height) - 8 * row)
+}
+
+spec fn is_mostly_marked(similar: [u8], width: Int, height: Int, column: Int, row: Int) -> Bool {
+  2 * marks_in_tile(similar, width, height, column, row)
+    > pixels_in_tile(width, height, column, row)
+}
+
+spec fn is_quarter_marked(similar: [u8], width: Int, height: Int, column: Int, row: Int) -> Bool {
+  4 * marks_in_tile(similar, width, height, column, row)
+    >= pixels_in_tile(width, height, column, row)
+}
+
+// Whether the 3 by 3 tiles from this one are all in the frame, and each at least a quarter marked.
+spec fn is_marked_block(similar: [u8], width: Int, height: Int, left: Int, top: Int) -> Bool {
+  0 <= left <= width.ceil_div(8) - 3
+    and 0 <= top <= height.ceil_div(8) - 3
+    and every row in top..top + 3 {
+      every column in left..left + 3 { is_quarter_marked(similar, width, height, column, row) }
+    }
+}
+
+// Whether a tile counts, by itself or as one of a block.
+pub spec fn is_similar_tile(similar: [u8], width: Int, height: Int, column: Int, row: Int) -> Bool {
+  is_mostly_marked(similar, width, height, column, row) or any top in row - 2..=row {
+    any left in column - 2..=column { is_marked_block(similar, width, height, left, top) }
+  }
 }
 
 pub spec fn has_tile(area: Area, width: Int, height: Int, column: Int, row: Int) -> Bool {

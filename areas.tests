@@ -78,30 +78,40 @@ test "tiles that touch at a corner are one area, and those with a gap are two" {
   expect areas_in(24, 16, (x, _) => x / 8 != 1) == [area(0, 0, 8, 16), area(16, 0, 8, 16)]
 }
 
-// Lists the similar tiles, and then spreads the lowest position through each group.
-fn plain_find(marks: [u8], width: Int, height: Int) -> List<Area> {
-  var tiles = List<Area>()
+fn are_near(a: Area, b: Area) -> Bool {
+  (a.left - b.left).abs() <= 8 and (a.top - b.top).abs() <= 8
+}
+
+// The tiles that count, in reading order. A block is found by its middle tile.
+fn plain_tiles(marks: [u8], width: Int, height: Int) -> List<Area> {
+  var over_half = List<Area>(), quarters = List<Area>()
   for top in 0..height by 8 {
     for left in 0..width by 8 {
       tile = area(left, top, min(8, width - left), min(8, height - top))
-      var balance = 0
+      var marked = 0, clean = 0
       for y in top..top + tile.height {
         for x in left..left + tile.width {
-          balance += if marks[y * width + x] != 0 { 1 } else { -1 }
+          if marks[y * width + x] != 0 { marked += 1 } else { clean += 1 }
         }
       }
 
-      if balance > 0 { tiles.push(tile) }
+      if marked > clean { over_half.push(tile) }
+      if 3 * marked >= clean { quarters.push(tile) }
     }
   }
 
+  middles = quarters.filter(middle => quarters.count(tile => are_near(tile, middle)) == 9)
+  quarters.filter(tile => over_half.has(tile) or middles.any(middle => are_near(tile, middle)))
+}
+
+// Lists the similar tiles, and then spreads the lowest position through each group.
+fn plain_find(marks: [u8], width: Int, height: Int) -> List<Area> {
+  tiles = plain_tiles(marks, width, height)
   var groups = List.filled_by(tiles.size, i => i)
   for _ in tiles {
     for i, a in tiles {
       for j, b in tiles {
-        if (a.left - b.left).abs() <= 8 and (a.top - b.top).abs() <= 8 {
-          groups[i] = min(groups[i], groups[j])
-        }
+        if are_near(a, b) { groups[i] = min(groups[i], groups[j]) }
       }
     }
   }
@@ -128,11 +138,45 @@ test "random marks give the areas that a plain search does" (seed: u32) {
   width = 1 + rng.below(70)
   height = 1 + rng.below(70)
   percent = 42 + rng.below(12)  // Near a half, tiles fall on both sides of the threshold.
-  marks = List.filled_by(
+  var marks = List.filled_by(
     width * height,
     _ => u8(if rng.below(100) < percent { 1 + rng.below(255) } else { 0 }),
   )
   expect find(marks, width, height) == plain_find(marks, width, height)
+
+  // Those marks mostly make one large block. With a clean tile in each 3 by 3, they make none.
+  for at in 0..marks.size {
+    if at % width / 8 % 3 == 2 and at / width / 8 % 3 == 2 { marks[at] = 0 }
+  }
+
+  expect find(marks, width, height) == plain_find(marks, width, height)
+}
+
+test "tiles of mixed densities give the areas that a plain search does" (seed: u32) {
+  var rng = random.new(seed)
+  width = 1 + rng.below(70)
+  height = 1 + rng.below(70)
+
+  // Clean tiles break blocks up, and the others fall on both sides of a quarter and of a half.
+  clean = rng.below(6)
+  percents = List.filled_by(9 * 9, _ => if rng.below(10) < clean { 0 } else { 25 + rng.below(30) })
+  marks = List.filled_by(width * height, at => {
+    percent = percents[at / width / 8 * 9 + at % width / 8]
+    u8(if rng.below(100) < percent { 1 + rng.below(255) } else { 0 })
+  })
+
+  expect find(marks, width, height) == plain_find(marks, width, height)
+}
+
+test "stripes on a quarter of a patch of 31 by 31 are found, wherever it is and however they run" {
+  left = each(0..8)
+  top = each(0..8)
+  (across, down) = each((0, 1), (1, 0), (1, 1))
+  found = areas_in(40, 40, (x, y) => {
+    0 <= x - left < 31 and 0 <= y - top < 31 and (across * x + down * y) % 8 < 2
+  })
+
+  expect found.size == 1 and found[0].width >= 24 and found[0].height >= 24
 }
 
 test "every area is reported, however many there are" {
