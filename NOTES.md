@@ -1,9 +1,7 @@
 # Notes
 
 ## Open questions about the spec
-- **Should green stripes and straps be reported as areas?** A shirt that's half thin green stripes is
-  keyed full of holes, and they're marked in `similar`, but it gets no area. Nor may a green strap that's
-  up to 8 pixels wide. Asking for less than half of a tile would report ordinary soft edges too.
+None.
 
 ## Rules that must always hold
 1. A protected pixel stays fully opaque, with exactly its original color.
@@ -16,8 +14,8 @@
 6. Nothing that can be told from the backdrop fades far without being marked as too similar. With the
    defaults, every pixel that comes out partly see-through is marked.
 7. A call with the wrong sizes is refused and changes nothing. It never crashes the studio's program.
-8. Wherever a patch of 12 by 12 pixels is marked, an area is reported. No area is reported without
-   a tile that's more than half marked.
+8. Every tile that counts lies within an area, and no area is reported without one. Wherever a patch
+   of 12 by 12 pixels is marked, an area is reported.
 9. Light spill on a gray or white product makes no hole in it, and isn't marked as too similar. With
    the defaults, spill is light up to about an eighth of the wall.
 10. A frame is keyed in time for live video, so `key_row` keeps its vector code.
@@ -40,7 +38,9 @@
   by 32/255 less for each level. So it fades in over 8 levels, unless its tint gives a larger share.
 - A `similar_share` of 0 marks every unprotected pixel that doesn't match, whatever its color.
 - A highlight on glass is made as opaque as it's bright, so no channel is ever above the alpha.
-- An area is the rectangle around a group of 8 by 8 tiles that touch, each more than half similar. So
-  soft edges and specks are marked in `similar`, but mostly aren't reported as areas. They can be at a
-  sharp corner, or in a tile that the frame's right or bottom edge cuts short.
+- An area is the rectangle around a group of counted tiles that touch, even at a corner, whichever way
+  they count. Areas are in the reading order of each group's first tile.
+- Soft edges and specks are marked in `similar`, but mostly aren't reported as areas. They can be at a
+  sharp corner, in a tile that the frame's right or bottom edge cuts short, or where several run close
+  together. An edge that's blurred over more than 4 pixels can be too.
 - A buffer that's longer than its rows is refused, as a short one is. The last row may lack its padding.

@@ -38,6 +38,10 @@ int main() {
   `keyed + background * (255 - alpha) / 255`.
 - `key_strip` keys some of the rows, in any order and from any number of threads. Once all the strips
   are done, `find_areas(similar)` gives the report.
+- For the report, the frame is cut into tiles of 8 by 8. A tile *counts* if it's more than half marked
+  in `similar`, or is in any block of 3 by 3 tiles that are each at least a quarter marked, as on a
+  striped shirt. A tile that the frame's edge cuts short is measured by the pixels that it has, and a
+  block needs all nine tiles in the frame. Counted tiles that touch make one area.
 - A call with the wrong sizes throws `greenscreen::Refused`, and changes nothing.
 - To tune it, change `default_settings()` and pass them to the Keyer:
 
@@ -60,8 +64,9 @@ turns slightly see-through a little sooner than a gray one would.
 - Red or blue glass and sheer cloth, which can come out solid, with the wall's light in their color.
 - Green cloth that's so pale that it stays opaque. It's taken for spill, and loses its green tint,
   which is up to 15 levels on a wall of (40, 180, 60), or 32 on a gray floor. Protect it.
-- Thin green stripes, which turn into holes. They're marked in `similar`, but fill no more than half
-  of a tile. Protect them too.
+- Green pinstripes that cover under a quarter of a tile, a green strap that's up to 8 pixels wide, and
+  a striped patch that's under 3 tiles across. Stripes with 8 pixels or more between them can be missed
+  too. They all turn into holes, which are marked in `similar`. Protect them too.
 - A product within the tolerance of the backdrop, which vanishes unless it's protected.
 - Glass in front of a gray floor or a very dark part of the wall, which comes out solid. Light the wall
   so that its green is everywhere at least 24 levels above its red and blue.
@@ -118,8 +123,7 @@ or spill on colored cloth.
 
 **The report** (`is_report` in areas.stet, which `key_frame` and `find_areas` both claim):
 
-- Each tile of 8 by 8 that's more than half marked lies within an area. So a marked patch of 12 by 12
-  always has an area on it.
+- Each tile that counts lies within an area. So a marked patch of 12 by 12 always has an area on it.
 - Each area lies inside the frame and is made of whole tiles, with such a tile in each of its rows
   and columns. So it has no margin, and a frame with no such tile has no areas.
 

@@ -1,7 +1,9 @@
 // Groups the pixels that are too similar to the backdrop into areas that an operator can look at.
 //
 // Every product has a thin, soft edge that's mostly backdrop, and reporting those would hide what
-// matters. So the frame is cut into tiles, and only a tile that's more than half similar counts.
+// matters. So the frame is cut into tiles, and a tile counts if it's more than half similar. Green
+// stripes fill less of a tile, but are wider than an edge, so a block of 3 by 3 tiles counts too if
+// each is at least a quarter similar.
 
 must not panic
 
@@ -14,6 +16,9 @@ pub data Area { left: i32, top: i32, width: i32, height: i32 }
 
 // An edge that's 3 pixels wide doesn't fill half of a tile, and a patch of 12 by 12 always does.
 const tile_size = 8
+
+// How much of a tile is marked.
+type Fill = under_a_quarter | up_to_half | over_half
 
 // A rectangle of tiles, which includes its last column and row.
 type Bounds { left: Length, top: Length, right: Length, bottom: Length }
@@ -145,8 +150,7 @@ pub fn find(similar: [u8], width: Length, height: Length) -> List<Area> {
   found
 }
 
-// Says whether each tile is more than half similar, in reading order. The frame's right and bottom
-// edges may cut tiles short.
+// Says whether each tile counts, in reading order.
 fn similar_tiles(similar: [u8], width: Length, height: Length) -> List<Bool> {
   proved require similar.size == height * width
   claim result.size == height.ceil_div(tile_size) * width.ceil_div(tile_size)
@@ -159,7 +163,69 @@ fn similar_tiles(similar: [u8], width: Length, height: Length) -> List<Bool> {
 
   columns = width.ceil_div(tile_size)
   rows = height.ceil_div(tile_size)
-  var tiles = List.filled(rows * columns, false), counts = List.filled(width, u8(0))
+  fills = tile_fills(similar, width, height)
+  prove every row in 0..rows {
+    every column in 0..columns {
+      counts_by_fill(fills, columns, rows, column, row)
+        == is_similar_tile(similar, width, height, column, row)
+    }
+  } by {
+    the_fills_decide(fills, similar, width, height, column, row)
+  }
+
+  List.filled_by(rows * columns, at => does_count(fills, columns, rows, at % columns, at / columns))
+}
+
+fn does_count(fills: [Fill], columns: Length, rows: Length, column: Length, row: Length) -> Bool {
+  proved require fills.size == rows * columns and column < columns and row < rows
+  claim result == counts_by_fill(fills, columns, rows, column, row)
+
+  match fills[row * columns + column] {
+    :under_a_quarter => false
+    :up_to_half => is_in_block(fills, columns, rows, column, row)
+    :over_half => true
+  }
+}
+
+// Whether this tile is one of 3 by 3 that are each at least a quarter marked.
+fn is_in_block(fills: [Fill], columns: Length, rows: Length, column: Length, row: Length) -> Bool {
+  proved require fills.size == rows * columns
+  claim result == any top in row - 2..=row {
+    any left in column - 2..=column { has_block_at(fills, columns, rows, left, top) }
+  }
+
+  for top in max(row - 2, 0)..min(row + 1, rows - 2) {
+    for left in max(column - 2, 0)..min(column + 1, columns - 2) {
+      if is_block(fills, columns, rows, left, top) { return true }
+    }
+  }
+
+  false
+}
+
+fn is_block(fills: [Fill], columns: Length, rows: Length, left: Length, top: Length) -> Bool {
+  proved require fills.size == rows * columns and left + 3 <= columns and top + 3 <= rows
+  claim result == has_block_at(fills, columns, rows, left, top)
+
+  for y in top..top + 3 {
+    for x in left..left + 3 {
+      if fills[y * columns + x] is :under_a_quarter { return false }
+    }
+  }
+
+  true
+}
+
+// Says how much of each tile is marked, in reading order. The frame's right and bottom edges may
+// cut tiles short.
+fn tile_fills(similar: [u8], width: Length, height: Length) -> List<Fill> {
+  proved require similar.size == height * width
+  claim result.size == height.ceil_div(tile_size) * width.ceil_div(tile_size)
+  claim are_fills_of(result, similar, width, height)
+
+  columns = width.ceil_div(tile_size)
+  rows = height.ceil_div(tile_size)
+  var fills = List.filled(rows * columns, Fill.under_a_quarter), counts = List.filled(width, u8(0))
   for row in 0..rows {
     top = row * tile_size
     bottom = min(top + tile_size, height)
@@ -173,21 +239,28 @@ fn similar_tiles(similar: [u8], width: Length, height: Length) -> List<Bool> {
     for column in 0..columns {
       invariant every r in 0..row {
         every c in 0..columns {
-          tiles[r * columns + c] == is_similar_tile(similar, width, height, c, r)
+          is_fill_of(fills[r * columns + c], similar, width, height, c, r)
         }
       }
 
       invariant every c in 0..column {
-        tiles[row * columns + c] == is_similar_tile(similar, width, height, c, row)
+        is_fill_of(fills[row * columns + c], similar, width, height, c, row)
       }
 
       in_tile = counts[column * tile_size..min((column + 1) * tile_size, width)]
-      tiles[row * columns + column] =
-        2 * in_tile.sum(count => Int(count)) > in_tile.size * (bottom - top)
+      marks = in_tile.sum(count => Int(count))
+      pixels = in_tile.size * (bottom - top)
+      fills[row * columns + column] = if 2 * marks > pixels {
+        :over_half
+      } else if 4 * marks >= pixels {
+        :up_to_half
+      } else {
+        :under_a_quarter
+      }
     }
   }
 
-  tiles
+  fills
 }
 
 // Adds 1 to the count of each column that's marked in this row.

@@ -2,6 +2,77 @@
 
 part of areas
 
+spec fn is_fill_of(
+  fill: Fill,
+  similar: [u8],
+  width: Int,
+  height: Int,
+  column: Int,
+  row: Int,
+) -> Bool {
+  (fill is :over_half) == is_mostly_marked(similar, width, height, column, row)
+    and (fill is not :under_a_quarter) == is_quarter_marked(similar, width, height, column, row)
+}
+
+spec fn are_fills_of(fills: [Fill], similar: [u8], width: Int, height: Int) -> Bool {
+  require width >= 0, height >= 0, fills.size == height.ceil_div(8) * width.ceil_div(8)
+
+  every row in 0..height.ceil_div(8) {
+    every column in 0..width.ceil_div(8) {
+      is_fill_of(fills[row * width.ceil_div(8) + column], similar, width, height, column, row)
+    }
+  }
+}
+
+// This is `is_marked_block`, in terms of the tiles' fills.
+spec fn has_block_at(fills: [Fill], columns: Length, rows: Length, left: Int, top: Int) -> Bool {
+  require fills.size == rows * columns
+
+  0 <= left <= columns - 3 and 0 <= top <= rows - 3 and every y in top..top + 3 {
+    every x in left..left + 3 { fills[y * columns + x] is not :under_a_quarter }
+  }
+}
+
+// This is `is_similar_tile`, in terms of the tiles' fills.
+spec fn counts_by_fill(
+  fills: [Fill],
+  columns: Length,
+  rows: Length,
+  column: Int,
+  row: Int,
+) -> Bool {
+  require fills.size == rows * columns, 0 <= column < columns, 0 <= row < rows
+
+  fills[row * columns + column] is :over_half or any top in row - 2..=row {
+    any left in column - 2..=column { has_block_at(fills, columns, rows, left, top) }
+  }
+}
+
+proof fn the_fills_decide(
+  fills: [Fill],
+  similar: [u8],
+  width: Length,
+  height: Length,
+  column: Int,
+  row: Int,
+) {
+  require fills.size == height.ceil_div(8) * width.ceil_div(8),
+    are_fills_of(fills, similar, width, height)
+  require 0 <= column < width.ceil_div(8), 0 <= row < height.ceil_div(8)
+
+  spec columns = width.ceil_div(8)
+  spec rows = height.ceil_div(8)
+  claim counts_by_fill(fills, columns, rows, column, row)
+    == is_similar_tile(similar, width, height, column, row)
+
+  prove every top in row - 2..=row {
+    every left in column - 2..=column {
+      has_block_at(fills, columns, rows, left, top)
+        == is_marked_block(similar, width, height, left, top)
+    }
+  }
+}
+
 // Whether each tile that's still in `tiles` is a similar one.
 spec fn are_similar(tiles: [Bool], similar: [u8], width: Int, height: Int) -> Bool {
   require width >= 0, height >= 0, tiles.size == height.ceil_div(8) * width.ceil_div(8)
