@@ -65,7 +65,7 @@ turns slightly see-through a little sooner than a gray one would.
 - Green cloth that's so pale that it stays opaque. It's taken for spill, and loses its green tint,
   which is up to 15 levels on a wall of (40, 180, 60), or 32 on a gray floor. Protect it.
 - Green pinstripes that cover under a quarter of a tile, a green strap that's up to 8 pixels wide, and
-  a striped patch that's under 3 tiles across. Stripes with 8 pixels or more between them can be missed
+  a striped patch that's under 31 pixels across. Stripes with 8 pixels or more between them can be missed
   too. They all turn into holes, which are marked in `similar`. Protect them too.
 - A product within the tolerance of the backdrop, which vanishes unless it's protected.
 - Glass in front of a gray floor or a very dark part of the wall, which comes out solid. Light the wall
@@ -123,7 +123,8 @@ or spill on colored cloth.
 
 **The report** (`is_report` in areas.stet, which `key_frame` and `find_areas` both claim):
 
-- Each tile that counts lies within an area. So a marked patch of 12 by 12 always has an area on it.
+- Each tile that counts lies within an area. So a marked patch of 12 by 12 always has an area on it,
+  and so does one of 31 by 31 that marked stripes run across, with at most 3 rows between them.
 - Each area lies inside the frame and is made of whole tiles, with such a tile in each of its rows
   and columns. So it has no margin, and a frame with no such tile has no areas.
 
@@ -136,6 +137,7 @@ or spill on colored cloth.
 ## What's only tested
 
 - That tiles which touch make one area, that each group has just one, and the order of the areas.
+- That a straight edge that's up to 4 pixels wide gets no area, away from tiles that are cut short.
 - How much noise the model's mean removes, and which problem a refusal names.
 - The C++ header, the compiled vector code and keying from several threads, by test/hosts.sh. The
   proofs are about the Stet source, and stop at the C interface.

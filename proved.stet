@@ -221,3 +221,25 @@ pub proof fn a_patch_is_reported(
 
   areas.a_patch_fills_a_tile(similar, width, height, left, top)
 }
+
+// Rule 8, for stripes: wherever marked stripes run across a patch of 31 by 31 pixels, with at most
+// 3 rows between them, the report has an area on it.
+pub proof fn stripes_are_reported(
+  found: [Area],
+  similar: [u8],
+  width: Length,
+  height: Length,
+  left: Length,
+  top: Length,
+) {
+  require similar.size == height * width, areas.misses_nothing(found, similar, width, height)
+  require left + 31 <= width, top + 31 <= height
+  require areas.is_striped(similar, width, left, top)
+
+  claim any area in found {
+    area.left <= left + 15 < area.left + area.width
+      and area.top <= top + 15 < area.top + area.height
+  }
+
+  areas.stripes_fill_a_block(similar, width, height, left, top)
+}

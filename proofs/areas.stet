@@ -195,3 +195,66 @@ proof fn a_run_is_counted(similar: [u8], width: Int, x: Int, top: Int, bottom: I
 
   prove marks_in_column(similar, width, x, from, from + 6) == 6
 }
+
+// Whether each column of this patch of 31 by 31 has a mark in any 4 rows that are next to each
+// other.
+pub spec fn is_striped(similar: [u8], width: Int, left: Int, top: Int) -> Bool {
+  every x in left..left + 31 {
+    every from in top..top + 28 {
+      any y in from..from + 4 { (similar.get(y * width + x) else 0) != 0 }
+    }
+  }
+}
+
+// A patch of 31 by 31 holds a block of whole tiles, and its middle is in that block.
+pub proof fn stripes_fill_a_block(
+  similar: [u8],
+  width: Length,
+  height: Length,
+  left: Length,
+  top: Length,
+) {
+  require left + 31 <= width, top + 31 <= height, is_striped(similar, width, left, top)
+  claim is_similar_tile(similar, width, height, (left + 15) / 8, (top + 15) / 8)
+
+  spec first_column = left.ceil_div(8)
+  spec first_row = top.ceil_div(8)
+  prove every row in first_row..first_row + 3 {
+    every column in first_column..first_column + 3 {
+      is_quarter_marked(similar, width, height, column, row)
+    }
+  } by {
+    stripes_fill_a_quarter(similar, width, height, left, top, column, row)
+  }
+
+  prove is_marked_block(similar, width, height, first_column, first_row)
+}
+
+proof fn stripes_fill_a_quarter(
+  similar: [u8],
+  width: Length,
+  height: Length,
+  left: Length,
+  top: Length,
+  column: Int,
+  row: Int,
+) {
+  require left + 31 <= width, top + 31 <= height, is_striped(similar, width, left, top)
+  require left <= 8 * column <= left + 23, top <= 8 * row <= top + 23
+  claim is_quarter_marked(similar, width, height, column, row)
+
+  prove every x in 8 * column..8 * column + 8 {
+    marks_in_column(similar, width, x, 8 * row, 8 * row + 8) >= 2
+  } by {
+    prove marks_in_column(similar, width, x, 8 * row, 8 * row + 4) >= 1
+    prove marks_in_column(similar, width, x, 8 * row + 4, 8 * row + 8) >= 1
+    range_list_join(8 * row, 8 * row + 4, 8 * row + 8)
+  }
+
+  sum_bounds(
+    range_list(8 * column, 8 * column + 8),
+    x => marks_in_column(similar, width, x, 8 * row, 8 * row + 8),
+    2,
+    8,
+  )
+}
