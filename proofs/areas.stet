@@ -248,13 +248,5 @@ proof fn stripes_fill_a_quarter(
   } by {
     prove marks_in_column(similar, width, x, 8 * row, 8 * row + 4) >= 1
     prove marks_in_column(similar, width, x, 8 * row + 4, 8 * row + 8) >= 1
-    range_list_join(8 * row, 8 * row + 4, 8 * row + 8)
   }
-
-  sum_bounds(
-    range_list(8 * column, 8 * column + 8),
-    x => marks_in_column(similar, width, x, 8 * row, 8 * row + 8),
-    2,
-    8,
-  )
 }
