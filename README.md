@@ -125,8 +125,8 @@ or spill on colored cloth.
 
 - Each tile that counts lies within an area. So a marked patch of 12 by 12 always has an area on it,
   and so does one of 31 by 31 that marked stripes run across, with at most 3 rows between them.
-- Each area lies inside the frame and is made of whole tiles, with such a tile in each of its rows
-  and columns. So it has no margin, and a frame with no such tile has no areas.
+- Each area lies inside the frame and is made of whole tiles, with one that counts in each of its
+  rows and columns. So it has no margin, and a frame in which no tile counts has no areas.
 
 **The calls:**
 
@@ -137,7 +137,8 @@ or spill on colored cloth.
 ## What's only tested
 
 - That tiles which touch make one area, that each group has just one, and the order of the areas.
-- That a straight edge that's up to 4 pixels wide gets no area, away from tiles that are cut short.
+- That one band of marks, 4 pixels wide and straight across or down, gets no area, away from tiles
+  that are cut short.
 - How much noise the model's mean removes, and which problem a refusal names.
 - The C++ header, the compiled vector code and keying from several threads, by test/hosts.sh. The
   proofs are about the Stet source, and stop at the C interface.
