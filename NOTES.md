@@ -10,19 +10,30 @@ None.
    however unevenly it's lit and however it's creased.
 3. Removing spill never adds green.
 4. Keying a frame in strips gives the same bytes as keying it whole.
-5. A product with no green in it, and unlike the backdrop, stays solid and keeps its color.
+5. A product with no green in it, and unlike the backdrop, stays solid and keeps its color, unless it
+   fits a swatch.
 6. Nothing that can be told from the backdrop fades far without being marked as too similar. With the
    defaults, every pixel that comes out partly see-through is marked.
-7. A call with the wrong sizes is refused and changes nothing. It never crashes the studio's program.
+7. A call with the wrong sizes is refused and changes nothing. So is one with more than 8 swatches, or
+   with a swatch whose width or height is under 1. It never crashes the studio's program.
 8. Every tile that counts lies within an area, and no area is reported without one. Wherever a patch
    of 12 by 12 pixels is marked, an area is reported.
-9. Light spill on a gray or white product makes no hole in it, and isn't marked as too similar. With
-   the defaults, spill is light up to about an eighth of the wall.
-10. A frame is keyed in time for live video, so `key_row` keeps its vector code.
+9. Light spill on a gray or white product makes no hole in it, and isn't marked as too similar,
+   unless it fits a swatch. With the defaults, spill is light up to about an eighth of the wall.
+10. A frame is keyed in time for live video, so the loops over its pixels keep their vector code. With
+    no swatches it pays nothing for them. With two, each over a quarter of a 1080p frame, one core
+    keys 60 frames a second.
+11. An unprotected pixel of exactly a swatch's color, in its rectangle, stays opaque and keeps that
+    color, whatever other swatches there are. The only exceptions are where it doesn't stand out, or
+    the swatch is ignored as too green.
+12. A pixel that fits no swatch gets exactly the bytes and mark that it gets with no swatches.
+13. The order of the swatches never matters.
+
+Every rule holds with any swatches, apart from where 5 and 9 say otherwise.
 
 ## Other rules that a user would notice
-- The alpha of the frame and the plate is ignored on the way in. Levels are used as they are, with no
-  gamma conversion.
+- The alpha of the frame, the plate and a swatch is ignored on the way in. Levels are used as they are,
+  with no gamma conversion.
 - Clear glass and a shadow on the wall are reported as too similar, since one frame can't tell them
   from a green product.
 - The mask is all or nothing. A protected pixel keeps its spill, and is never marked as too similar.
@@ -30,9 +41,10 @@ None.
   protected. Nothing in a frame tells it from the wall.
 - Where the empty set isn't green (its green is less than 24 levels above the larger of red and
   blue), as on a gray floor, what matches it still vanishes. What clearly differs stays opaque, and
-  loses its green tint.
+  loses its green tint, or just what's beyond the tint of a swatch that it fits.
 - A pixel is also too similar if it loses over 32 levels of green that the backdrop's share doesn't
-  explain, as a green shoe on a gray floor does.
+  explain, as a green shoe on a gray floor does. That holds for one that fits a swatch too, though it
+  takes a tolerance well above the default for such a pixel to lose so much.
 - Transparency starts above `spill_share`, and grows twice as fast as the share until it has caught up.
 - Just past the tolerance of the nearer of the model's two colors, a pixel counts as mostly backdrop,
   by 32/255 less for each level. So it fades in over 8 levels, unless its tint gives a larger share.
@@ -44,3 +56,8 @@ None.
   sharp corner, in a tile that the frame's right or bottom edge cuts short, or where several run close
   together. An edge that's blurred over more than 4 pixels can be too.
 - A buffer that's longer than its rows is refused, as a short one is. The last row may lack its padding.
+- The tint that a pixel may keep is that of the swatch as it was given, even in a dark fold.
+- Swatches are compared by their shares in whole 255ths. So where two shares round alike, the swatch
+  with more tint wins.
+- A swatch that's ignored as too green raises no error. Its product is keyed as with no swatch.
+- Bad swatches are refused even for a strip that has no rows, or that none of them touches.
