@@ -61,7 +61,7 @@ spec fn distance_of(a: Pixel, b: Pixel) -> Int {
   max((Int(a.red) - b.red).abs(), max((Int(a.green) - b.green).abs(), (Int(a.blue) - b.blue).abs()))
 }
 
-// The next four functions state the keying rule for claims. They spell out their own numbers, so
+// The next five functions state the keying rule for claims. They spell out their own numbers, so
 // that a change to a constant above is caught.
 
 // How much of the backdrop is in a pixel that doesn't match it. That's its part of the backdrop's
@@ -86,9 +86,21 @@ pub spec fn is_separated(
   backdrop: Backdrop,
   settings: Settings,
 ) -> Bool {
-  out = keyed.pixel
   share = share_of(seen, backdrop, settings.tolerance)
-  green_left = max(seen.green - part_of(backdrop.color.green, share), 0)
+  has_lost(keyed, seen, backdrop.color, share, 0, settings)
+}
+
+// Whether `keyed` is `seen` without this share of the backdrop, and with at most `own_tint` left.
+pub spec fn has_lost(
+  keyed: Keyed,
+  seen: Pixel,
+  backdrop: Pixel,
+  share: Int,
+  own_tint: Int,
+  settings: Settings,
+) -> Bool {
+  out = keyed.pixel
+  green_left = max(seen.green - part_of(backdrop.green, share), 0)
   opacity = if share <= settings.spill_share {
     255
   } else if share >= 2 * settings.spill_share {
@@ -97,10 +109,10 @@ pub spec fn is_separated(
     255 - 2 * (share - settings.spill_share)
   }
 
-  out.red == max(seen.red - part_of(backdrop.color.red, share), 0)
-    and out.blue == max(seen.blue - part_of(backdrop.color.blue, share), 0)
-    and out.green == min(green_left, max(out.red, out.blue))
-    and out.alpha == max(opacity, max(out.red, out.blue))
+  out.red == max(seen.red - part_of(backdrop.red, share), 0)
+    and out.blue == max(seen.blue - part_of(backdrop.blue, share), 0)
+    and out.green == min(green_left, max(out.red, out.blue) + own_tint)
+    and out.alpha == max(opacity, max(out.green, max(out.red, out.blue)))
     and keyed.is_too_similar == (share >= settings.similar_share or green_left - out.green > 32)
 }
 
@@ -140,14 +152,6 @@ pub inline fn key(
 
   distance = min(distance_between(seen, backdrop.color), distance_between(seen, backdrop.sample))
   share = max(share_by_tint(seen, backdrop.color), share_by_distance(distance, settings.tolerance))
-  red = subtract_share(seen.red, backdrop.color.red, share)
-  green = subtract_share(seen.green, backdrop.color.green, share)
-  blue = subtract_share(seen.blue, backdrop.color.blue, share)
-  green_limit = max(red, blue)
-
-  // A highlight on glass is brighter than its share allows, and premultiplied color can't exceed
-  // its alpha. Raising the alpha keeps the highlight.
-  alpha = max(255 - transparency(share, settings.spill_share), green_limit)
 
   if is_protected {
     Keyed { pixel: Pixel { ..seen, alpha: 255 }, is_too_similar: false }
@@ -155,11 +159,34 @@ pub inline fn key(
     // The constant `transparent` would be loaded from memory here, which stops vectorization.
     Keyed { pixel: Pixel { red: 0, green: 0, blue: 0, alpha: 0 }, is_too_similar: false }
   } else {
-    Keyed {
-      pixel: Pixel { red, green: min(green, green_limit), blue, alpha },
-      is_too_similar: (share >= settings.similar_share)
-        | (excess(green, green_limit) > max_stray_spill),
-    }
+    separate(seen, backdrop.color, share, 0, settings)
+  }
+}
+
+// Takes this share of the backdrop out of a pixel, and then any tint beyond the product's own.
+pub inline fn separate(
+  seen: Pixel,
+  backdrop: Pixel,
+  share: u8,
+  own_tint: u8,
+  settings: Settings,
+) -> Keyed {
+  claim has_lost(result, seen, backdrop, share, own_tint, settings)
+
+  red = subtract_share(seen.red, backdrop.red, share)
+  green = subtract_share(seen.green, backdrop.green, share)
+  blue = subtract_share(seen.blue, backdrop.blue, share)
+  stray_spill = excess(excess(green, max(red, blue)), own_tint)
+  green_kept = green - stray_spill
+
+  // A highlight on glass is brighter than its share allows, and premultiplied color can't exceed
+  // its alpha. Raising the alpha keeps the highlight.
+  brightest = max(green_kept, max(red, blue))
+  alpha = max(255 - transparency(share, settings.spill_share), brightest)
+
+  Keyed {
+    pixel: Pixel { red, green: green_kept, blue, alpha },
+    is_too_similar: (share >= settings.similar_share) | (stray_spill > max_stray_spill),
   }
 }
 

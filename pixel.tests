@@ -160,6 +160,20 @@ test "similar_share sets what's reported, and leaves the picture alone" {
     == Keyed { pixel: rgba(73, 60, 60, 85), is_too_similar: similar_share <= 170 }
 }
 
+test "a product keeps as much tint as is its own, and the alpha covers its green" {
+  // This is 85/255 of the wall on top of (100, 195, 100).
+  seen = rgb(113, 255, 120)
+  for (own_tint, green, alpha) in [(0, 100, 170), (80, 180, 180), (95, 195, 195), (255, 195, 195)] {
+    expect separate(seen, wall, 85, u8(own_tint), Settings {}).pixel == rgba(100, green, 100, alpha)
+  }
+}
+
+test "only the tint beyond a product's own counts toward its mark" {
+  own_tint = each(0..=100)
+  expect separate(gray_with_tint(100), wall, 0, u8(own_tint), Settings {}).is_too_similar
+    == (own_tint < 68)
+}
+
 fn swapped(pixel: Pixel) -> Pixel { Pixel { ..pixel, red: pixel.blue, blue: pixel.red } }
 
 test "BGRA gives what RGBA does" (seen: Pixel, other: Pixel, settings: Settings) {
