@@ -1,5 +1,5 @@
 import random { Rng }
-import ./helpers { rgb, rgba, wall }
+import ./helpers { mint, rgb, rgba, wall }
 
 // A set whose light falls off to the left and the top, with a seam and a gray floor.
 fn set_color(x: Int, y: Int) -> Pixel {
@@ -162,7 +162,6 @@ fn keyer_for_square(settings: Settings) -> Keyer {
   Keyer.new(with_square(wall, wall), 64, 64, 64, settings)
 }
 
-const mint = rgb(180, 215, 185)
 const olive = rgb(107, 142, 35)
 const pale_cloths = [(mint, rgba(170, 170, 170, 193)), (olive, rgba(95, 90, 18, 181))]
 

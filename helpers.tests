@@ -1,6 +1,10 @@
+import random { Rng }
 import ./pixel { Backdrop, Pixel }
 
 pub const wall = rgb(40, 180, 60)
+pub const mint = rgb(180, 215, 185)
+pub const red_cloth = rgb(200, 40, 60)
+pub const brown = rgb(136, 96, 60)
 
 // A backdrop with no noise or texture.
 pub fn even(color: Pixel) -> Backdrop { Backdrop { color, sample: color } }
@@ -10,3 +14,5 @@ pub fn rgb(red: Int, green: Int, blue: Int) -> Pixel { rgba(red, green, blue, 25
 pub fn rgba(red: Int, green: Int, blue: Int, alpha: Int) -> Pixel {
   Pixel { red: u8(red), green: u8(green), blue: u8(blue), alpha: u8(alpha) }
 }
+
+pub fn any_color(edit rng: Rng) -> Pixel { rgb(rng.below(256), rng.below(256), rng.below(256)) }

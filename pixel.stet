@@ -33,7 +33,7 @@ pub const transparent = Pixel { red: 0, green: 0, blue: 0, alpha: 0 }
 
 // A backdrop with less tint than this, such as a gray floor, would give shares that are mostly
 // noise.
-const min_backdrop_tint = 24
+pub const min_backdrop_tint = 24
 
 // Past the tolerance, a pixel fades in over this many levels, so that noise doesn't make it
 // flicker.
@@ -213,10 +213,13 @@ inline fn transparency(share: u8, spill_share: u8) -> u8 {
 
 // The share is an estimate, so it can ask for more of a channel than the pixel has.
 inline fn subtract_share(level: u8, backdrop_level: u8, share: u8) -> u8 {
-  excess(level, u8((u16(backdrop_level) * u16(share) + 127) / 255))
+  excess(level, scaled(backdrop_level, share))
 }
 
-inline fn tint(pixel: Pixel) -> u8 { excess(pixel.green, max(pixel.red, pixel.blue)) }
+// This many 255ths of a level, to the nearest level.
+pub inline fn scaled(level: u8, share: u8) -> u8 { u8((u16(level) * u16(share) + 127) / 255) }
+
+pub inline fn tint(pixel: Pixel) -> u8 { excess(pixel.green, max(pixel.red, pixel.blue)) }
 
 inline fn excess(level: u8, limit: u8) -> u8 { max(level, limit) - limit }
 
