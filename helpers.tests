@@ -1,5 +1,7 @@
 import random { Rng }
+import ./areas { Area }
 import ./pixel { Backdrop, Pixel }
+import ./swatches { Swatch }
 
 pub const wall = rgb(40, 180, 60)
 pub const mint = rgb(180, 215, 185)
@@ -16,3 +18,8 @@ pub fn rgba(red: Int, green: Int, blue: Int, alpha: Int) -> Pixel {
 }
 
 pub fn any_color(edit rng: Rng) -> Pixel { rgb(rng.below(256), rng.below(256), rng.below(256)) }
+
+// A swatch that covers any frame.
+pub fn everywhere(color: Pixel) -> Swatch {
+  Swatch { color, area: Area { left: 0, top: 0, width: i32.max_value(), height: i32.max_value() } }
+}

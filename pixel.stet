@@ -150,7 +150,7 @@ pub inline fn key(
     result.is_too_similar
   }
 
-  distance = min(distance_between(seen, backdrop.color), distance_between(seen, backdrop.sample))
+  distance = distance_from(seen, backdrop)
   share = max(share_by_tint(seen, backdrop.color), share_by_distance(distance, settings.tolerance))
 
   if is_protected {
@@ -188,6 +188,17 @@ pub inline fn separate(
     pixel: Pixel { red, green: green_kept, blue, alpha },
     is_too_similar: (share >= settings.similar_share) | (stray_spill > max_stray_spill),
   }
+}
+
+// Whether a pixel is past the levels over which it fades in.
+pub inline fn stands_out(seen: Pixel, backdrop: Backdrop, tolerance: u8) -> Bool {
+  claim result == not is_near(seen, backdrop, tolerance + 7)
+
+  excess(distance_from(seen, backdrop), tolerance) >= fade_levels
+}
+
+inline fn distance_from(seen: Pixel, backdrop: Backdrop) -> u8 {
+  min(distance_between(seen, backdrop.color), distance_between(seen, backdrop.sample))
 }
 
 // The largest difference in any one channel.

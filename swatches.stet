@@ -1,0 +1,65 @@
+// Keys pixels against swatches, by which the operator says what color each product is.
+//
+// Each swatch says how a pixel fits it, and the best fit gives the pixel its share of the backdrop.
+// A pixel that fits none is keyed as if there were no swatches.
+
+must not panic
+
+import ./areas { Area }
+import ./layout { Length }
+import ./mixes { Fit, fit_of, no_fit }
+import ./pixel { Backdrop, Keyed, Pixel, Settings }
+
+// `color` is from the product's brightest part, in the frame's channel order, and its alpha is
+// ignored. `area` is where it applies, in the whole frame's coordinates, and may reach outside it.
+pub data Swatch { color: Pixel, area: Area }
+
+// Finds the best fit for each of some pixels, which start at column `left` of row `y`.
+pub simd fn find_fits(
+  seen: [Pixel],
+  colors: [Pixel],
+  left: Length,
+  y: Length,
+  swatches: [Swatch],
+  tolerance: u8,
+  edit fits: [Fit],
+) {
+  require colors.size == seen.size, fits.size == seen.size, left + seen.size < 1 << 31
+
+  fits.fill(no_fit)
+  for swatch in swatches {
+    from = i32((swatch.area.left - left).clamp(0, seen.size))
+    to = i32((Int(swatch.area.left) + swatch.area.width - left).clamp(0, seen.size))
+    if from >= to or not swatch.has_row(y) { continue }
+
+    // Looping over just `from..to` would leave the ends to scalar code, which takes far longer.
+    for at in 0..seen.size {
+      fit = fit_of(seen[at], swatch.color, colors[at], tolerance)
+      best = fits[at]
+      fits[at] = if (from <= i32(at)) & (i32(at) < to) & is_better(fit, best) { fit } else { best }
+    }
+  }
+}
+
+pub fn Swatch.has_row(self, y: Length) -> Bool { @area.top <= y < Int(@area.top) + @area.height }
+
+// Two fits that are as good as each other are equal, so the swatches' order never matters.
+inline fn is_better(a: Fit, b: Fit) -> Bool {
+  (a.share < b.share) | ((a.share == b.share) & (a.tint > b.tint))
+}
+
+// What a pixel becomes, given its best fit.
+pub inline fn key(
+  seen: Pixel,
+  backdrop: Backdrop,
+  is_protected: Bool,
+  settings: Settings,
+  fit: Fit,
+) -> Keyed {
+  can_fit = (not is_protected) & pixel.stands_out(seen, backdrop, settings.tolerance)
+  if can_fit & (fit.share <= 255) {
+    pixel.separate(seen, backdrop.color, u8(fit.share), u8(fit.tint), settings)
+  } else {
+    pixel.key(seen, backdrop, is_protected, settings)
+  }
+}
