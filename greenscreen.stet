@@ -12,13 +12,21 @@ must terminate
 import ./areas
 import ./backdrop
 import ./layout { Layout }
+import ./mixes { Fit, no_fit }
 import ./pixel { Keyed }
+import ./swatches as swatching
 
 pub type Area = areas.Area
 pub type Backdrop = pixel.Backdrop
 pub type Length = layout.Length
 pub type Pixel = pixel.Pixel
 pub type Settings = pixel.Settings
+pub type Swatch = swatching.Swatch
+
+export const max_swatches = 8
+
+// A row that has swatches is keyed this many pixels at a time, so that their fits need no heap.
+const block_size = 64
 
 // Why a call was refused. A refused call changes nothing.
 pub table Problem     | message: Str {
@@ -29,6 +37,8 @@ pub table Problem     | message: Str {
   wrong_frame_size    | "the frame's buffer doesn't fit the keyer's width, the rows and the stride"
   wrong_mask_size     | "the protection mask needs one byte for each pixel"
   wrong_similar_size  | "the mask of similar pixels needs one byte for each pixel"
+  too_many_swatches   | "there can't be more than 8 swatches"
+  empty_swatch        | "a swatch's width and height have to be at least 1"
 }
 
 export fn describe(problem: Problem) -> Str { problem.message }
@@ -122,7 +132,51 @@ export fn Keyer.key_strip(
   claim if succeeds {
     every y in 0..rows {
       every x in 0..@width {
-        spec keyed = @keyed_at((old frame)[y * stride + x], x, top + y, mask[y * @width + x])
+        spec keyed = @keyed_at((old frame)[y * stride + x], x, top + y, mask[y * @width + x], [])
+        frame[y * stride + x] == keyed.pixel and similar[y * @width + x] == mark(keyed)
+      }
+    }
+  }
+
+  // The padding is left alone.
+  claim if succeeds {
+    every at in 0..frame.size { at % stride < @width or frame[at] == (old frame)[at] }
+  }
+
+  @key_strip_with_swatches(top, rows, edit frame, stride, mask, edit similar, [])
+}
+
+// Keys a strip as `key_strip` does, except for the pixels that fit one of up to 8 swatches. Their
+// rectangles are in the whole frame's coordinates.
+export fn Keyer.key_strip_with_swatches(
+  self,
+  top: i32,
+  rows: i32,
+  edit frame: [Pixel],
+  stride: i32,
+  mask: [u8],
+  edit similar: [u8],
+  swatches: [Swatch],
+) fails Problem {
+  claim succeeds
+    == (0 <= top
+      and 0 <= rows
+      and top + rows <= @height
+      and stride >= @width
+      and (if rows == 0 { 0 } else { (rows - 1) * stride + @width }) <= frame.size <= rows * stride
+      and mask.size == rows * @width
+      and similar.size == rows * @width
+      and are_allowed(swatches))
+
+  claim never allocates
+  claim if fails { frame == old frame and similar == old similar }
+
+  // What a pixel becomes depends on its own color, place and protection, and not on the strip.
+  claim if succeeds {
+    every y in 0..rows {
+      every x in 0..@width {
+        spec keyed =
+          @keyed_at((old frame)[y * stride + x], x, top + y, mask[y * @width + x], swatches)
         frame[y * stride + x] == keyed.pixel and similar[y * @width + x] == mark(keyed)
       }
     }
@@ -139,12 +193,19 @@ export fn Keyer.key_strip(
   if not shape.fits(frame.size) { fail :wrong_frame_size }
   if mask.size != shape.rows * @width { fail :wrong_mask_size }
   if similar.size != mask.size { fail :wrong_similar_size }
+  if swatches.size > max_swatches { fail :too_many_swatches }
+  if swatches.any(swatch => swatch.area.width < 1 or swatch.area.height < 1) { fail :empty_swatch }
 
   for y in 0..shape.rows {
     invariant every done in 0..y {
       every x in 0..@width {
-        spec keyed =
-          @keyed_at((old frame)[done * stride + x], x, top + done, mask[done * @width + x])
+        spec keyed = @keyed_at(
+          (old frame)[done * stride + x],
+          x,
+          top + done,
+          mask[done * @width + x],
+          swatches,
+        )
         frame[done * stride + x] == keyed.pixel and similar[done * @width + x] == mark(keyed)
       }
     }
@@ -156,14 +217,25 @@ export fn Keyer.key_strip(
     in_frame = y * shape.stride
     in_mask = y * @width
     in_model = (top + y) * @width
-    key_row(
-      edit frame[in_frame..in_frame + @width],
-      @colors[in_model..in_model + @width],
-      @samples[in_model..in_model + @width],
-      mask[in_mask..in_mask + @width],
-      edit similar[in_mask..in_mask + @width],
-      @settings,
-    )
+    edit row = frame[in_frame..in_frame + @width]
+    edit marks = similar[in_mask..in_mask + @width]
+    colors = @colors[in_model..in_model + @width]
+    samples = @samples[in_model..in_model + @width]
+    row_mask = mask[in_mask..in_mask + @width]
+    if swatches.any(swatch => swatch.has_row(top + y)) {
+      key_row_with_swatches(
+        edit row,
+        colors,
+        samples,
+        row_mask,
+        edit marks,
+        @settings,
+        swatches,
+        top + y,
+      )
+    } else {
+      key_row(edit row, colors, samples, row_mask, edit marks, @settings)
+    }
   }
 }
 
@@ -200,7 +272,34 @@ export fn Keyer.key_frame(
     every at in 0..frame.size { at % stride < @width or frame[at] == (old frame)[at] }
   }
 
-  @key_strip(0, i32(@height), edit frame, stride, mask, edit similar)
+  @key_frame_with_swatches(edit frame, stride, mask, edit similar, [])
+}
+
+// Keys a frame as `key_frame` does, except for the pixels that fit one of up to 8 swatches.
+export fn Keyer.key_frame_with_swatches(
+  self,
+  edit frame: [Pixel],
+  stride: i32,
+  mask: [u8],
+  edit similar: [u8],
+  swatches: [Swatch],
+) -> List<Area> fails Problem {
+  claim succeeds
+    == (stride >= @width
+      and (@height - 1) * stride + @width <= frame.size <= @height * stride
+      and mask.size == @height * @width
+      and similar.size == @height * @width
+      and are_allowed(swatches))
+
+  claim if fails { frame == old frame and similar == old similar }
+  claim if succeeds { areas.is_report(result, similar, @width, @height) }
+
+  // The padding is left alone.
+  claim if succeeds {
+    every at in 0..frame.size { at % stride < @width or frame[at] == (old frame)[at] }
+  }
+
+  @key_strip_with_swatches(0, i32(@height), edit frame, stride, mask, edit similar, swatches)
   @find_areas(similar)
 }
 
@@ -228,10 +327,75 @@ simd fn key_row(
   }
 }
 
+// Keys row `y` of the frame.
+fn key_row_with_swatches(
+  edit row: [Pixel],
+  colors: [Pixel],
+  samples: [Pixel],
+  mask: [u8],
+  edit similar: [u8],
+  settings: Settings,
+  swatches: [Swatch],
+  y: Length,
+) {
+  require colors.size == row.size, samples.size == row.size
+  require mask.size == row.size, similar.size == row.size, row.size < 1 << 31
+
+  var block = [no_fit; block_size]
+  for from in 0..row.size by block_size {
+    to = min(from + block_size, row.size)
+    edit fits = block[..to - from]
+    swatching.find_fits(
+      row[from..to],
+      colors[from..to],
+      from,
+      y,
+      swatches,
+      settings.tolerance,
+      edit fits,
+    )
+    key_block(
+      edit row[from..to],
+      colors[from..to],
+      samples[from..to],
+      mask[from..to],
+      edit similar[from..to],
+      settings,
+      fits,
+    )
+  }
+}
+
+simd fn key_block(
+  edit block: [Pixel],
+  colors: [Pixel],
+  samples: [Pixel],
+  mask: [u8],
+  edit similar: [u8],
+  settings: Settings,
+  fits: [Fit],
+) {
+  require colors.size == block.size, samples.size == block.size, fits.size == block.size
+  require mask.size == block.size, similar.size == block.size
+
+  for x in 0..block.size {
+    behind = Backdrop { color: colors[x], sample: samples[x] }
+    keyed = swatching.key(block[x], behind, mask[x] != 0, settings, fits[x])
+    block[x] = keyed.pixel
+    similar[x] = mark(keyed)
+  }
+}
+
 inline fn mark(keyed: Keyed) -> u8 {
   claim result == if keyed.is_too_similar { 255 } else { 0 }
 
   if keyed.is_too_similar { 255 } else { 0 }
+}
+
+// Whether a call accepts these swatches.
+pub spec fn are_allowed(swatches: [Swatch]) -> Bool {
+  swatches.size <= 8
+    and every swatch in swatches { swatch.area.width >= 1 and swatch.area.height >= 1 }
 }
 
 // The model at this place in the frame.
@@ -249,8 +413,15 @@ pub spec fn Keyer.is_near_backdrop(self, color: Pixel, x: Int, y: Int, levels: I
 }
 
 // What `color` becomes at this place in the frame, given its byte of the mask.
-spec fn Keyer.keyed_at(self, color: Pixel, x: Int, y: Int, protection: u8) -> Keyed {
+spec fn Keyer.keyed_at(
+  self,
+  color: Pixel,
+  x: Int,
+  y: Int,
+  protection: u8,
+  swatches: [Swatch],
+) -> Keyed {
   require 0 <= x < @width, 0 <= y < @height
 
-  pixel.key(color, @backdrop_at(x, y), protection != 0, @settings)
+  swatching.keyed_at(color, @backdrop_at(x, y), protection != 0, @settings, swatches, x, y)
 }

@@ -1,5 +1,5 @@
 import random { Rng }
-import ./helpers { mint, rgb, rgba, wall }
+import ./helpers { any_color, everywhere, mint, red_cloth, rgb, rgba, wall }
 
 // A set whose light falls off to the left and the top, with a seam and a gray floor.
 fn set_color(x: Int, y: Int) -> Pixel {
@@ -250,4 +250,134 @@ test "a strip with the wrong sizes is refused, and nothing changes" {
   expect keyer.key_frame(edit frame[3..], 3, mask[3..], edit similar[3..]) fails :wrong_frame_size
   expect keyer.find_areas(similar[1..]) fails :wrong_similar_size
   expect frame == List.filled(6, wall) and similar == [9; 6]
+}
+
+test "mint cloth and its folds keep their color with a swatch, and aren't reported" {
+  fold = rgb(144, 172, 148)
+  cloth = List.filled_by(64 * 64, at => if at % 2 == 0 { mint } else { fold })
+  var frame = List.filled_by(64 * 64, at => if is_in_square(at) { cloth[at] } else { wall })
+  var similar = [u8(9); 4096]
+  keyer = keyer_for_square(default_settings())
+  expect keyer.key_frame_with_swatches(edit frame, 64, [0; 4096], edit similar, [everywhere(mint)])
+    == []
+  expect similar == [0; 4096]
+  for at, color in frame {
+    expect color == if is_in_square(at) { cloth[at] } else { pixel.transparent }
+  }
+}
+
+// Keys the mint square in these strips, each from its top row up to its bottom one.
+fn keyed_square(strips: [(Int, Int)], swatches: [Swatch]) -> (List<Pixel>, List<u8>) {
+  keyer = keyer_for_square(default_settings())
+  var frame = with_square(mint, wall), similar = List.filled(4096, u8(9))
+  for (top, bottom) in strips {
+    (from, to) = (top * 64, bottom * 64)
+    mask = List.filled(to - from, u8(0))
+    keyer.key_strip_with_swatches(
+      i32(top),
+      i32(bottom - top),
+      edit frame[from..to],
+      64,
+      mask,
+      edit similar[from..to],
+      swatches,
+    )
+  }
+
+  (frame, similar)
+}
+
+test "a swatch's rectangle is in the whole frame's coordinates, even for a strip" {
+  corner = Swatch { color: mint, area: Area { left: -8, top: 0, width: 40, height: 32 } }
+  (frame, similar) = keyed_square([(0, 64)], [corner])
+  expect frame[31 * 64 + 31] == mint and similar[31 * 64 + 31] == 0
+  for at in [31 * 64 + 32, 32 * 64 + 31] {
+    expect frame[at] == rgba(170, 170, 170, 193) and similar[at] == 255
+  }
+
+  expect keyed_square([(20, 64), (0, 20)], [corner]) == (frame, similar)
+}
+
+test "a swatch that's outside the frame changes nothing" {
+  area = Area { left: 64, top: 0, width: 2147483647, height: 64 }
+  expect keyed_square([(0, 64)], [Swatch { color: mint, area }]) == keyed_square([(0, 64)], [])
+}
+
+// What one pixel becomes by itself, with swatches of these colors.
+fn keyed_alone(seen: Pixel, behind: Pixel, protection: u8, colors: [Pixel]) -> (Pixel, u8) {
+  var frame = [seen], similar = [u8(9)]
+  keyer = Keyer.new([behind], 1, 1, 1, Settings {})
+  keyer.key_strip_with_swatches(
+    0,
+    1,
+    edit frame,
+    1,
+    [protection],
+    edit similar,
+    colors.map(everywhere),
+  )
+  (frame[0], similar[0])
+}
+
+test "in a wide frame, each pixel gets just the swatches that cover it, in any order" (seed: u32) {
+  var rng = random.new(seed)
+  wide = block_size + rng.below(block_size)
+  var swatches = List.filled_by(rng.below(9), _ => {
+    (left, top) = (i32(rng.below(wide + 40) - 40), i32(rng.below(3) - 1))
+    area = Area { left, top, width: i32(1 + rng.below(wide)), height: i32(1 + rng.below(2)) }
+    Swatch { color: any_color(edit rng), area }
+  })
+
+  // The two walls are too unlike to be averaged together.
+  plate = List.filled_by(2 * wide, _ => if rng.below(2) == 0 { wall } else { rgb(20, 120, 30) })
+  seen = plate.map(_ => (rng.choice(swatches) else everywhere(mint)).color)
+  mask = plate.map(_ => u8(rng.below(4) / 3))
+  var frame = copy seen, similar = List.filled(2 * wide, u8(9))
+  keyer = Keyer.new(plate, i32(wide), 2, i32(wide), Settings {})
+  _ = keyer.key_frame_with_swatches(edit frame, i32(wide), mask, edit similar, swatches)
+
+  rng.shuffle(edit swatches)
+  for at in 0..frame.size {
+    over_it = swatches.filter(swatch => {
+      0 <= at % wide - swatch.area.left < swatch.area.width
+        and 0 <= at / wide - swatch.area.top < swatch.area.height
+    })
+
+    expect (frame[at], similar[at])
+      == keyed_alone(seen[at], plate[at], mask[at], over_it.map(swatch => swatch.color))
+  }
+}
+
+test "eight swatches are accepted, and the last one counts" {
+  expect keyed_alone(mint, wall, 0, List.filled(7, red_cloth) + [mint]) == (mint, 0)
+}
+
+fn sized(columns: i32, rows: i32) -> Swatch {
+  Swatch { color: mint, area: Area { left: 0, top: 0, width: columns, height: rows } }
+}
+
+test "nine swatches are refused, as is an empty one, and nothing changes" {
+  (swatches, problem) = each(
+    (List.filled(9, sized(1, 1)), Problem.too_many_swatches),
+    (List.filled(1, sized(0, 1)), Problem.empty_swatch),
+    (List.filled(1, sized(1, -1)), Problem.empty_swatch),
+    (List.filled(7, sized(1, 1)) + [sized(1, 0)], Problem.empty_swatch),
+  )
+
+  keyer = Keyer.new([wall], 1, 1, 1, Settings {})
+  var frame = [wall], similar = [u8(9)], problems = List<Problem>()
+  keyer.key_strip_with_swatches(0, 1, edit frame, 1, [0], edit similar, swatches) catch e {
+    problems.push(e)
+  }
+
+  keyer.key_strip_with_swatches(0, 0, edit frame[..0], 1, [], edit similar[..0], swatches) catch e {
+    problems.push(e)
+  }
+
+  _ = keyer.key_frame_with_swatches(edit frame, 1, [0], edit similar, swatches) catch e {
+    problems.push(e)
+  }
+
+  expect problems == [problem; 3]
+  expect frame == [wall] and similar == [9]
 }

@@ -14,6 +14,39 @@ import ./pixel { Backdrop, Keyed, Pixel, Settings }
 // ignored. `area` is where it applies, in the whole frame's coordinates, and may reach outside it.
 pub data Swatch { color: Pixel, area: Area }
 
+pub spec fn covers(area: Area, x: Int, y: Int) -> Bool {
+  area.left <= x < area.left + area.width and area.top <= y < area.top + area.height
+}
+
+// The best of the fits of the swatches that cover this place.
+pub spec fn best_fit(
+  seen: Pixel,
+  backdrop: Pixel,
+  tolerance: u8,
+  swatches: [Swatch],
+  x: Int,
+  y: Int,
+) -> Fit {
+  last = swatches.last() else return no_fit
+  best = best_fit(seen, backdrop, tolerance, swatches[..swatches.size - 1], x, y)
+  fit = fit_of(seen, last.color, backdrop, tolerance)
+  if covers(last.area, x, y) and is_better(fit, best) { fit } else { best }
+}
+
+// What a pixel becomes at this place in the frame.
+pub spec fn keyed_at(
+  seen: Pixel,
+  backdrop: Backdrop,
+  is_protected: Bool,
+  settings: Settings,
+  swatches: [Swatch],
+  x: Int,
+  y: Int,
+) -> Keyed {
+  fit = best_fit(seen, backdrop.color, settings.tolerance, swatches, x, y)
+  key(seen, backdrop, is_protected, settings, fit)
+}
+
 // Finds the best fit for each of some pixels, which start at column `left` of row `y`.
 pub simd fn find_fits(
   seen: [Pixel],
