@@ -18,7 +18,7 @@ fi
 
 c++ -std=c++20 -O2 -Wall -Wextra -Werror -I$out hosts/cpp/speed.cpp $out/libgreenscreen.a -pthread \
   -o $out/speed
-pixels=$(valgrind -q --tool=callgrind --toggle-collect='*Keyer_key_frame' \
+pixels=$(valgrind -q --tool=callgrind --toggle-collect='*Keyer_key_frame_with_swatches' \
   --callgrind-out-file=$out/counts.txt $out/speed)
 per_pixel=$(($(sed -n 's/^totals: //p' $out/counts.txt) / pixels))
 

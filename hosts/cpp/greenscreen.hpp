@@ -20,11 +20,14 @@ namespace greenscreen {
 using Area = greenscreen_Area;
 using Pixel = greenscreen_Pixel;
 using Settings = greenscreen_Settings;
+using Swatch = greenscreen_Swatch;
+
+inline constexpr int max_swatches = greenscreen_max_swatches;
 
 // Start from these and change what you need, since `Settings{}` is all zeros.
 inline Settings default_settings() { return greenscreen_default_settings(); }
 
-// A call had the wrong sizes, and changed nothing.
+// A call had the wrong sizes or too many swatches, and changed nothing.
 class Refused : public std::invalid_argument {
  public:
   explicit Refused(greenscreen_Problem why) : std::invalid_argument(message(why)), problem(why) {}
@@ -50,19 +53,33 @@ class Keyer {
   // protected if its byte of `mask` isn't 0. `similar` gets 255 for each similar pixel, or else 0.
   std::vector<Area> key_frame(std::span<Pixel> frame, int stride, std::span<const uint8_t> mask,
                               std::span<uint8_t> similar) const {
-    check_apart(frame, mask, similar);
-    return take(greenscreen_Keyer_key_frame(&owner_->handle, {frame.data(), frame.size()}, stride,
-                                            {mask.data(), mask.size()},
-                                            {similar.data(), similar.size()}));
+    return key_frame_with_swatches(frame, stride, mask, similar, {});
+  }
+
+  // The same, with each product's color and the rectangle in which that applies.
+  std::vector<Area> key_frame_with_swatches(std::span<Pixel> frame, int stride,
+                                            std::span<const uint8_t> mask, std::span<uint8_t> similar,
+                                            std::span<const Swatch> swatches) const {
+    check_apart(frame, mask, similar, swatches);
+    return take(greenscreen_Keyer_key_frame_with_swatches(
+        &owner_->handle, {frame.data(), frame.size()}, stride, {mask.data(), mask.size()},
+        {similar.data(), similar.size()}, {swatches.data(), swatches.size()}));
   }
 
   // Keys `rows` rows in place, starting at row `top`. Each buffer holds just those rows.
   void key_strip(int top, int rows, std::span<Pixel> strip, int stride,
                  std::span<const uint8_t> mask, std::span<uint8_t> similar) const {
-    check_apart(strip, mask, similar);
-    auto done = greenscreen_Keyer_key_strip(&owner_->handle, top, rows, {strip.data(), strip.size()},
-                                            stride, {mask.data(), mask.size()},
-                                            {similar.data(), similar.size()});
+    key_strip_with_swatches(top, rows, strip, stride, mask, similar, {});
+  }
+
+  // The same, with swatches whose rectangles are in the whole frame's coordinates.
+  void key_strip_with_swatches(int top, int rows, std::span<Pixel> strip, int stride,
+                               std::span<const uint8_t> mask, std::span<uint8_t> similar,
+                               std::span<const Swatch> swatches) const {
+    check_apart(strip, mask, similar, swatches);
+    auto done = greenscreen_Keyer_key_strip_with_swatches(
+        &owner_->handle, top, rows, {strip.data(), strip.size()}, stride, {mask.data(), mask.size()},
+        {similar.data(), similar.size()}, {swatches.data(), swatches.size()});
     if (done.kind == greenscreen_NothingOrProblem_failed) throw Refused(done.failed);
   }
 
@@ -91,7 +108,7 @@ class Keyer {
 
   // The C header would abort the process instead, as when one buffer is passed for both masks.
   static void check_apart(std::span<const Pixel> frame, std::span<const uint8_t> mask,
-                          std::span<const uint8_t> similar) {
+                          std::span<const uint8_t> similar, std::span<const Swatch> swatches) {
     auto overlap = [](auto a, auto b) {
       std::less<const void *> is_before;
       return !a.empty() && !b.empty() && is_before(a.data(), b.data() + b.size()) &&
@@ -99,6 +116,9 @@ class Keyer {
     };
     if (overlap(frame, mask) || overlap(frame, similar) || overlap(mask, similar)) {
       throw std::invalid_argument("the frame and the two masks each need a buffer of their own");
+    }
+    if (overlap(swatches, frame) || overlap(swatches, similar)) {
+      throw std::invalid_argument("the swatches can't be in a buffer that the call writes to");
     }
   }
 

@@ -24,6 +24,7 @@ namespace {
 
 constexpr Pixel wall{40, 180, 60, 255};
 constexpr Pixel transparent{0, 0, 0, 0};
+constexpr Pixel mint{180, 215, 185, 255}, red{200, 40, 60, 255};
 
 int distance(Pixel a, Pixel b) {
   return std::max({std::abs(a.red - b.red), std::abs(a.green - b.green), std::abs(a.blue - b.blue)});
@@ -51,6 +52,31 @@ struct Confetti {
   std::vector<uint8_t> mask;
 };
 
+// As many swatches as are allowed.
+std::vector<Swatch> swatches_over(Area area) {
+  std::vector<Swatch> swatches;
+  for (Pixel color : {mint, red, Pixel{0, 0, 0, 0}, Pixel{255, 255, 255, 0}, Pixel{107, 142, 35, 0},
+                      Pixel{136, 96, 60, 0}, Pixel{30, 60, 200, 0}, Pixel{224, 172, 140, 0}}) {
+    swatches.push_back({color, area});
+  }
+  return swatches;
+}
+
+// The same, each in a rectangle of its own, which may reach outside the frame.
+std::vector<Swatch> scattered_swatches(int width, int height) {
+  std::mt19937 rng(width);
+  std::vector<Swatch> swatches = swatches_over({});
+  for (Swatch &swatch : swatches) {
+    swatch.area = {int(rng() % width) - width / 4, int(rng() % height) - height / 4,
+                   int(rng() % width) + 1, int(rng() % height) + 1};
+  }
+  return swatches;
+}
+
+bool has(Area area, int x, int y) {
+  return area.left <= x && x < area.left + area.width && area.top <= y && y < area.top + area.height;
+}
+
 void test_the_rules_hold(int width, int height, int stride) {
   Confetti shot(width, height, stride);
   Keyer keyer(shot.plate, width, height, stride);
@@ -71,6 +97,38 @@ void test_the_rules_hold(int width, int height, int stride) {
       EXPECT(empty_set[at] == transparent);
       if (distance(seen, shot.plate[at]) <= default_settings().tolerance) {
         EXPECT(out == transparent && similar[y * width + x] == 0);
+      }
+    }
+  }
+}
+
+void test_the_rules_hold_with_swatches(int width, int height, int stride) {
+  Confetti shot(width, height, stride);
+  const std::vector<Swatch> swatches = scattered_swatches(width, height);
+  for (size_t at = 0; at < shot.frame.size(); at += 5) shot.frame[at] = swatches[at % 8].color;
+  Keyer keyer(shot.plate, width, height, stride);
+  std::vector<Pixel> keyed = shot.frame, plain = shot.frame;
+  std::vector<uint8_t> similar(shot.mask.size(), 1), plain_similar(similar);
+  keyer.key_frame_with_swatches(keyed, stride, shot.mask, similar, swatches);
+  keyer.key_frame(plain, stride, shot.mask, plain_similar);
+
+  for (size_t at = 0; at < keyed.size(); at++) {
+    int x = at % stride, y = at / stride, byte = y * width + x;
+    Pixel seen = shot.frame[at], out = keyed[at];
+    auto is_over_it = [&](Swatch swatch) { return has(swatch.area, x, y); };
+    if (x >= width) {
+      EXPECT(out == seen);
+    } else if (shot.mask[byte] != 0 || distance(seen, shot.plate[at]) <= 17 ||
+               std::ranges::none_of(swatches, is_over_it)) {
+      EXPECT(out == plain[at] && similar[byte] == plain_similar[byte]);
+    } else {
+      EXPECT(out.green <= seen.green && std::max({out.red, out.green, out.blue}) <= out.alpha);
+      EXPECT(out.alpha == 0 || out.alpha == 255 || similar[byte] == 255);
+
+      // The mean is within 10 levels of the plate's pixel, so this stands out from both. No swatch is
+      // too green for this wall.
+      if (at % 5 == 0 && is_over_it(swatches[at % 8]) && distance(seen, shot.plate[at]) > 27) {
+        EXPECT((out == Pixel{seen.red, seen.green, seen.blue, 255}) && similar[byte] == 0);
       }
     }
   }
@@ -100,14 +158,46 @@ void test_threads_keying_strips_give_the_whole_frames_bytes() {
   EXPECT(!areas.empty() && keyer.find_areas(similar) == areas);
 }
 
+// The threads share one keyer, and each keys a frame of its own with other swatches.
+void test_threads_may_each_have_their_own_swatches() {
+  const int width = 1917, height = 270, stride = 1920, strip_rows = 9;
+  const Confetti shot(width, height, stride);
+  const Keyer keyer(shot.plate, width, height, stride);
+  std::vector<std::jthread> workers;
+  for (int count : {1, 2, 5, max_swatches}) {
+    std::vector<Swatch> swatches = scattered_swatches(width, height);
+    swatches.resize(count);
+    std::vector<Pixel> whole = shot.frame;
+    std::vector<uint8_t> whole_similar(shot.mask.size(), 1);
+    keyer.key_frame_with_swatches(whole, stride, shot.mask, whole_similar, swatches);
+    std::ranges::reverse(swatches);
+
+    workers.emplace_back([&, swatches, whole, whole_similar] {
+      for (int round = 0; round < 10; round++) {
+        std::vector<Pixel> frame = shot.frame;
+        std::vector<uint8_t> similar(shot.mask.size(), 2);
+        for (int top = height - strip_rows; top >= 0; top -= strip_rows) {
+          keyer.key_strip_with_swatches(
+              top, strip_rows, std::span(frame).subspan(top * stride, strip_rows * stride), stride,
+              std::span(shot.mask).subspan(top * width, strip_rows * width),
+              std::span(similar).subspan(top * width, strip_rows * width), swatches);
+        }
+        EXPECT(frame == whole && similar == whole_similar);
+      }
+    });
+  }
+}
+
 // A frame that's one pixel wide is too narrow for the vector code, so it checks a wide one.
-void test_vector_code_agrees_with_scalar_code(Settings settings) {
+void test_vector_code_agrees_with_scalar_code(Settings settings, std::span<const Swatch> swatches) {
   const int size = 1 << 20;
   Confetti shot(size, 1, size);
   std::vector<Pixel> row = shot.frame, column = shot.frame;
   std::vector<uint8_t> row_similar(size), column_similar(size);
-  Keyer(shot.plate, size, 1, size, settings).key_strip(0, 1, row, size, shot.mask, row_similar);
-  Keyer(shot.plate, 1, size, 1, settings).key_strip(0, size, column, 1, shot.mask, column_similar);
+  Keyer(shot.plate, size, 1, size, settings)
+      .key_strip_with_swatches(0, 1, row, size, shot.mask, row_similar, swatches);
+  Keyer(shot.plate, 1, size, 1, settings)
+      .key_strip_with_swatches(0, size, column, 1, shot.mask, column_similar, swatches);
   EXPECT(row == column && row_similar == column_similar);
 }
 
@@ -132,9 +222,7 @@ void test_the_demos_scene() {
   EXPECT(std::abs(frame[470 * width + scene::goblet].alpha - 56) <= 8);
 
   auto is_reported = [&](int x, int y) {
-    return std::ranges::any_of(areas, [&](Area area) {
-      return area.left <= x && x < area.left + area.width && area.top <= y && y < area.top + area.height;
-    });
+    return std::ranges::any_of(areas, [&](Area area) { return has(area, x, y); });
   };
   EXPECT(is_reported(scene::bare_shirt, 550) && !is_reported(scene::protected_shirt, 550));
   EXPECT(!is_reported(scene::white_shirt, 550) && !is_reported(scene::red_shirt, 550));
@@ -147,6 +235,17 @@ void test_an_area_may_fill_an_8k_frame() {
   Keyer keyer(frame, width, height, width);
   std::fill(frame.begin(), frame.end(), Pixel{30, 130, 50, 255});
   EXPECT((keyer.key_frame(frame, width, mask, similar) == std::vector<Area>{{0, 0, width, height}}));
+}
+
+void test_eight_swatches_may_fill_an_8k_frame() {
+  const int width = 7680, height = 4320;
+  std::vector<Pixel> frame(size_t(width) * height, wall);
+  std::vector<uint8_t> mask(frame.size()), similar(frame.size());
+  Keyer keyer(frame, width, height, width);
+  std::ranges::fill(frame, mint);
+  std::vector<Swatch> swatches = swatches_over({-1, -1, INT_MAX, INT_MAX});
+  EXPECT(keyer.key_frame_with_swatches(frame, width, mask, similar, swatches).empty());
+  EXPECT(std::ranges::all_of(frame, [](Pixel out) { return out == mint; }));
 }
 
 void test_the_settings_reach_the_library() {
@@ -220,6 +319,38 @@ void test_wrong_sizes_are_refused() {
   EXPECT(frame == std::vector<Pixel>(6, wall));
 }
 
+void test_bad_swatches_are_refused() {
+  std::vector<Pixel> frame(6, wall);
+  std::vector<uint8_t> mask(6), similar(6, 9);
+  Keyer keyer(frame, 3, 2, 3);
+  auto are_refused = [&](greenscreen_Problem problem, const char *words, std::vector<Swatch> swatches) {
+    return is_refused(problem, words, [&] { keyer.key_frame_with_swatches(frame, 3, mask, similar, swatches); }) &&
+           is_refused(problem, words, [&] { keyer.key_strip_with_swatches(0, 2, frame, 3, mask, similar, swatches); });
+  };
+  EXPECT(are_refused(greenscreen_Problem_too_many_swatches, "more than 8", {9, {mint, {0, 0, 3, 2}}}));
+  EXPECT(are_refused(greenscreen_Problem_empty_swatch, "swatch's width", {{mint, {0, 0, 0, 2}}}));
+  EXPECT(are_refused(greenscreen_Problem_empty_swatch, "swatch's width", {{mint, {0, 0, 3, -1}}}));
+  EXPECT(frame == std::vector<Pixel>(6, wall) && similar == std::vector<uint8_t>(6, 9));
+}
+
+// The swatch's own bytes serve as each of the other buffers in turn. Only the mask is never written.
+void test_a_swatch_in_a_written_buffer_throws() {
+  Swatch swatch{mint, {0, 0, 1, 1}};
+  Pixel seen = mint;
+  uint8_t mask = 0, similar = 0;
+  Keyer keyer({&wall, 1}, 1, 1, 1);
+  auto throws = [&](Pixel *frame, uint8_t *protection, uint8_t *mark) {
+    try {
+      keyer.key_frame_with_swatches({frame, 1}, 1, {protection, 1}, {mark, 1}, {&swatch, 1});
+    } catch (const std::invalid_argument &) {
+      return true;
+    }
+    return false;
+  };
+  EXPECT(throws(&swatch.color, &mask, &similar) && throws(&seen, &mask, &swatch.color.red));
+  EXPECT(!throws(&seen, &swatch.color.red, &similar));
+}
+
 // Tries each place for the two masks in one block of memory, which has the frame in its middle.
 void test_overlapping_buffers_throw(bool is_strip) {
   Keyer keyer(std::vector<Pixel>(6, wall), 3, 2, 3);
@@ -257,15 +388,22 @@ void test_overlapping_buffers_throw(bool is_strip) {
 int main() {
   for (int width = 1; width <= 70; width++) test_the_rules_hold(width, 5, width + width % 3);
   test_the_rules_hold(3840, 2160, 3840);
+  for (int width = 1; width <= 600; width++) test_the_rules_hold_with_swatches(width, 5, width + width % 3);
+  test_the_rules_hold_with_swatches(1920, 1080, 1920);
   test_threads_keying_strips_give_the_whole_frames_bytes();
+  test_threads_may_each_have_their_own_swatches();
   for (Settings settings : {default_settings(), Settings{0, 0, 0}, Settings{3, 200, 255}}) {
-    test_vector_code_agrees_with_scalar_code(settings);
+    test_vector_code_agrees_with_scalar_code(settings, {});
+    test_vector_code_agrees_with_scalar_code(settings, swatches_over({0, 0, INT_MAX, INT_MAX}));
   }
   test_the_demos_scene();
   test_an_area_may_fill_an_8k_frame();
+  test_eight_swatches_may_fill_an_8k_frame();
   test_the_settings_reach_the_library();
   test_copies_of_a_keyer_report_every_area();
   test_wrong_sizes_are_refused();
+  test_bad_swatches_are_refused();
+  test_a_swatch_in_a_written_buffer_throws();
   for (bool is_strip : {false, true}) test_overlapping_buffers_throw(is_strip);
   std::puts("The C++ tests passed.");
 }
