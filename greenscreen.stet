@@ -26,7 +26,7 @@ pub type Swatch = swatching.Swatch
 export const max_swatches = 8
 
 // A row that has swatches is keyed this many pixels at a time, so that their fits need no heap.
-const block_size = 64
+const block_size = 256
 
 // Why a call was refused. A refused call changes nothing.
 pub table Problem     | message: Str {

@@ -1,42 +1,54 @@
 // Finds out whether a pixel is a mix of a swatch's color and the backdrop.
 //
-// A mix is `brightness * color + share * backdrop`, where each amount is from none to all, and is
-// counted in 255ths. Nothing here returns early, so that a loop over a row can be vectorized.
+// Nothing here returns early, so that a loop over a row can be vectorized. It's all worked out in
+// 32 bits, since narrower numbers would have to be packed and unpacked. Exact integers would need
+// 64, and take four times as long as floats.
 
 must not panic
 
-import ./pixel { Pixel, min_backdrop_tint, scaled, tint }
+import ./pixel { Pixel, min_backdrop_tint }
 
-data Mix { brightness: u8, share: u8 }
+// This is `brightness * color + share * backdrop`, where each amount is from 0 to 1.
+data Mix { brightness: F32, share: F32 }
 
-// What a swatch says of a pixel that fits it: how much of the backdrop is in the pixel, and how
-// much tint is the product's own.
-pub data Fit { share: u16, tint: u16 }
+// What a swatch says of a pixel: how much of the backdrop is in it, in 255ths, and how much tint is
+// the product's own. They're packed so that a lower rank has less share, or the same and more tint.
+pub data Fit { rank: Rank }
 
-// This has more than all of the backdrop, so that any real fit has less.
-pub const no_fit = Fit { share: 256, tint: 0 }
+pub type Rank = i32 where 0 <= it <= no_rank
+
+const no_rank = 256 * 256
+
+pub const no_fit = Fit { rank: no_rank }
+
+pub inline fn Fit.new(share: u8, tint: u8) -> Fit {
+  Fit { rank: 256 * i32(share) + (255 - i32(tint)) }
+}
+
+pub inline fn Fit.is_found(self) -> Bool { @rank < no_rank }
+
+pub inline fn Fit.share(self) -> u8 { u8(@rank / 256 % 256) }
+
+pub inline fn Fit.tint(self) -> u8 { u8(255 - @rank % 256) }
+
+// Two fits that are as good as each other are equal, so the order never matters.
+pub inline fn better(a: Fit, b: Fit) -> Fit { Fit { rank: min(a.rank, b.rank) } }
 
 // How `seen` fits a swatch of this color, in front of the backdrop's mean color.
 pub inline fn fit_of(seen: Pixel, color: Pixel, backdrop: Pixel, tolerance: u8) -> Fit {
   mix = nearest_mix(seen, color, backdrop)
-  error = max(
-    error_of(mix, seen.red, color.red, backdrop.red),
-    max(
-      error_of(mix, seen.green, color.green, backdrop.green),
-      error_of(mix, seen.blue, color.blue, backdrop.blue),
-    ),
-  )
+  red = error_of(mix, seen.red, color.red, backdrop.red)
+  green = error_of(mix, seen.green, color.green, backdrop.green)
+  blue = error_of(mix, seen.blue, color.blue, backdrop.blue)
 
-  if (error > tolerance) | is_too_green(color, backdrop) {
-    // The constant `no_fit` would be loaded from memory here, which stops vectorization.
-    Fit { share: 256, tint: 0 }
-  } else {
-    Fit { share: mix.share, tint: tint(color) }
-  }
+  // A camera rounds a mix to whole levels, so the error is rounded too.
+  is_far = larger(red, larger(green, blue)) > F32(tolerance) + 0.5
+  share = u8((255.0 * mix.share + 0.5).to_int_clamped(0, 255))
+  fit = Fit.new(share, u8(tint(color)))
+  Fit { rank: if is_far | is_too_green(color, backdrop) { no_rank } else { fit.rank } }
 }
 
-// The mix with the least sum of squared differences from `seen`. This uses floats because exact
-// integers need 64 bits, and take three times as long.
+// The mix with the least sum of squared differences from `seen`.
 inline fn nearest_mix(seen: Pixel, color: Pixel, backdrop: Pixel) -> Mix {
   (seen_color, seen_backdrop) = (dot(seen, color), dot(seen, backdrop))
   (color_color, color_backdrop) = (dot(color, color), dot(color, backdrop))
@@ -53,37 +65,44 @@ inline fn nearest_mix(seen: Pixel, color: Pixel, backdrop: Pixel) -> Mix {
   per_backdrop = quotient(1.0, backdrop_backdrop)
   at_black = seen_backdrop * per_backdrop
   at_brightest = (seen_backdrop - color_backdrop) * per_backdrop
-  held = if free < at_brightest { at_brightest } else if free > at_black { at_black } else { free }
-  share = if is_green(backdrop) { nearest_amount(255.0 * held) } else { 0 }
-
-  // Starting from the rounded share lets the brightness make up for some of that rounding.
-  brightness = quotient(255.0 * seen_color - F32(share) * color_backdrop, color_color)
-  Mix { brightness: nearest_amount(brightness), share }
+  held = smaller(larger(free, at_brightest), at_black)
+  share = if is_green(backdrop) { from_none_to_all(held) } else { 0.0 }
+  brightness = (seen_color - share * color_backdrop) * quotient(1.0, color_color)
+  Mix { brightness: from_none_to_all(brightness), share }
 }
 
 // How far one channel of a pixel is from that of a mix.
-inline fn error_of(mix: Mix, seen: u8, color: u8, backdrop: u8) -> u16 {
-  level = u16(scaled(color, mix.brightness)) + scaled(backdrop, mix.share)
-  max(level, seen) - min(level, seen)
+inline fn error_of(mix: Mix, seen: u8, color: u8, backdrop: u8) -> F32 {
+  (F32(seen) - mix.share * F32(backdrop) - mix.brightness * F32(color)).abs()
 }
 
 // Whether the tint over the green is more than two thirds of the same figure for a green backdrop.
 inline fn is_too_green(color: Pixel, backdrop: Pixel) -> Bool {
-  swatch_side = u16(tint(color)) * backdrop.green
-  backdrop_side = u16(tint(backdrop)) * color.green
-  is_green(backdrop) & (3 * i32(swatch_side) > 2 * i32(backdrop_side))
+  is_green(backdrop)
+    & (3 * tint(color) * i32(backdrop.green) > 2 * i32(color.green) * tint(backdrop))
 }
 
 inline fn is_green(backdrop: Pixel) -> Bool { tint(backdrop) >= min_backdrop_tint }
+
+inline fn tint(color: Pixel) -> i32 {
+  max(i32(color.green) - max(i32(color.red), i32(color.blue)), 0)
+}
 
 inline fn dot(a: Pixel, b: Pixel) -> F32 {
   F32(a.red) * F32(b.red) + F32(a.green) * F32(b.green) + F32(a.blue) * F32(b.blue)
 }
 
 // Each divisor is a whole number. It's 0 for a black swatch, whose brightness makes no difference,
-// and otherwise only where the share goes unused.
-inline fn quotient(dividend: F32, divisor: F32) -> F32 {
-  dividend / if divisor > 1.0 { divisor } else { 1.0 }
+// and otherwise only where the answer goes unused.
+inline fn quotient(dividend: F32, divisor: F32) -> F32 { dividend / larger(divisor, 1.0) }
+
+inline fn from_none_to_all(amount: F32) -> F32 { smaller(larger(amount, 0.0), 1.0) }
+
+// Nothing here is NaN. `max` and `min` allow for one, which takes more instructions.
+inline fn larger(a: F32, b: F32) -> F32 {
+  if a > b { a } else { b }
 }
 
-inline fn nearest_amount(amount: F32) -> u8 { u8((amount + 0.5).to_int_clamped(0, 255)) }
+inline fn smaller(a: F32, b: F32) -> F32 {
+  if a < b { a } else { b }
+}

@@ -5,13 +5,13 @@ import ./helpers { any_color, brown, mint, red_cloth, rgb, wall }
 fn on_wall(seen: Pixel, color: Pixel) -> Fit { fit_of(seen, color, wall, 10) }
 
 test "a swatch's color and its folds have none of the backdrop" {
-  expect on_wall(each(mint, rgb(144, 172, 148), rgb(0, 0, 0)), mint) == Fit { share: 0, tint: 30 }
+  expect on_wall(each(mint, rgb(144, 172, 148), rgb(0, 0, 0)), mint) == Fit.new(0, 30)
 }
 
 test "a soft edge has its share of the backdrop" {
-  expect on_wall(rgb(124, 201, 135), mint) == Fit { share: 102, tint: 30 }
-  expect on_wall(brown, red_cloth) == Fit { share: 102, tint: 0 }
-  expect on_wall(rgb(72, 152, 60), red_cloth) == Fit { share: 204, tint: 0 }
+  expect on_wall(rgb(124, 201, 135), mint) == Fit.new(102, 30)
+  expect on_wall(brown, red_cloth) == Fit.new(102, 0)
+  expect on_wall(rgb(72, 152, 60), red_cloth) == Fit.new(204, 0)
   expect on_wall(rgb(40, 120, 150), red_cloth) == no_fit
 }
 
@@ -32,15 +32,15 @@ test "each channel has to be within the tolerance" {
 test "a mix has a share only of a backdrop with 24 levels of tint" {
   // This is half of the dim corner's light behind a gray veil.
   (glass, gray) = (rgb(55, 70, 58), rgb(100, 100, 100))
-  expect fit_of(glass, gray, rgb(10, 40, 16), 10).share == 128
-  expect fit_of(glass, gray, rgb(10, 39, 16), 10).share == 0
+  expect fit_of(glass, gray, rgb(10, 40, 16), 10).share() == 128
+  expect fit_of(glass, gray, rgb(10, 39, 16), 10).share() == 0
 }
 
 test "a swatch is ignored once it's over two thirds as green as a green backdrop" {
   (usable, too_green) = (rgb(50, 90, 50), rgb(49, 90, 49))
-  expect on_wall(usable, usable) == Fit { share: 0, tint: 40 }
+  expect on_wall(usable, usable) == Fit.new(0, 40)
   expect on_wall(too_green, too_green) == no_fit
-  expect fit_of(wall, wall, rgb(100, 123, 100), 10) == Fit { share: 0, tint: 120 }
+  expect fit_of(wall, wall, rgb(100, 123, 100), 10) == Fit.new(0, 120)
   expect fit_of(wall, wall, rgb(100, 124, 100), 10) == no_fit
 }
 
@@ -96,11 +96,11 @@ fn expect_as_model(seen: Pixel, color: Pixel, backdrop: Pixel, tolerance: u8) {
   fit = fit_of(seen, color, backdrop, tolerance)
   exact = exact_mix(seen, color, backdrop)
   if fit == no_fit {
-    expect is_ignored_by_model(color, backdrop) or exact.error > F64(tolerance) - 1.0
+    expect is_ignored_by_model(color, backdrop) or exact.error > F64(tolerance) + 0.4
   } else {
-    expect not is_ignored_by_model(color, backdrop) and exact.error < F64(tolerance) + 2.0
-    expect (F64(fit.share) - 255.0 * exact.share).abs() < 0.75
-    expect fit.tint == max(Int(color.green) - max(color.red, color.blue), 0)
+    expect not is_ignored_by_model(color, backdrop) and exact.error < F64(tolerance) + 0.6
+    expect (F64(fit.share()) - 255.0 * exact.share).abs() < 0.75
+    expect fit.tint() == max(Int(color.green) - max(color.red, color.blue), 0)
   }
 }
 

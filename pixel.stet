@@ -150,21 +150,37 @@ pub inline fn key(
     result.is_too_similar
   }
 
-  distance = distance_from(seen, backdrop)
-  share = max(share_by_tint(seen, backdrop.color), share_by_distance(distance, settings.tolerance))
+  share = estimated_share(seen, backdrop, settings.tolerance)
+  key_by_share(seen, backdrop, is_protected, settings, share, 0)
+}
 
+// The backdrop's share of a pixel, if the product has no tint of its own.
+pub inline fn estimated_share(seen: Pixel, backdrop: Backdrop, tolerance: u8) -> u8 {
+  distance = distance_from(seen, backdrop)
+  max(share_by_tint(seen, backdrop.color), share_by_distance(distance, tolerance))
+}
+
+// Separates a pixel, unless it's protected or matches the backdrop.
+pub inline fn key_by_share(
+  seen: Pixel,
+  backdrop: Backdrop,
+  is_protected: Bool,
+  settings: Settings,
+  share: u8,
+  own_tint: u8,
+) -> Keyed {
   if is_protected {
     Keyed { pixel: Pixel { ..seen, alpha: 255 }, is_too_similar: false }
-  } else if distance <= settings.tolerance {
+  } else if distance_from(seen, backdrop) <= settings.tolerance {
     // The constant `transparent` would be loaded from memory here, which stops vectorization.
     Keyed { pixel: Pixel { red: 0, green: 0, blue: 0, alpha: 0 }, is_too_similar: false }
   } else {
-    separate(seen, backdrop.color, share, 0, settings)
+    separate(seen, backdrop.color, share, own_tint, settings)
   }
 }
 
 // Takes this share of the backdrop out of a pixel, and then any tint beyond the product's own.
-pub inline fn separate(
+inline fn separate(
   seen: Pixel,
   backdrop: Pixel,
   share: u8,
@@ -224,13 +240,10 @@ inline fn transparency(share: u8, spill_share: u8) -> u8 {
 
 // The share is an estimate, so it can ask for more of a channel than the pixel has.
 inline fn subtract_share(level: u8, backdrop_level: u8, share: u8) -> u8 {
-  excess(level, scaled(backdrop_level, share))
+  excess(level, u8((u16(backdrop_level) * u16(share) + 127) / 255))
 }
 
-// This many 255ths of a level, to the nearest level.
-pub inline fn scaled(level: u8, share: u8) -> u8 { u8((u16(level) * u16(share) + 127) / 255) }
-
-pub inline fn tint(pixel: Pixel) -> u8 { excess(pixel.green, max(pixel.red, pixel.blue)) }
+inline fn tint(pixel: Pixel) -> u8 { excess(pixel.green, max(pixel.red, pixel.blue)) }
 
 inline fn excess(level: u8, limit: u8) -> u8 { max(level, limit) - limit }
 

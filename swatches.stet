@@ -7,7 +7,7 @@ must not panic
 
 import ./areas { Area }
 import ./layout { Length }
-import ./mixes { Fit, fit_of, no_fit }
+import ./mixes { Fit, better, fit_of, no_fit }
 import ./pixel { Backdrop, Keyed, Pixel, Settings }
 
 // `color` is from the product's brightest part, in the frame's channel order, and its alpha is
@@ -30,7 +30,7 @@ pub spec fn best_fit(
   last = swatches.last() else return no_fit
   best = best_fit(seen, backdrop, tolerance, swatches[..swatches.size - 1], x, y)
   fit = fit_of(seen, last.color, backdrop, tolerance)
-  if covers(last.area, x, y) and is_better(fit, best) { fit } else { best }
+  if covers(last.area, x, y) { better(best, fit) } else { best }
 }
 
 // What a pixel becomes at this place in the frame.
@@ -57,29 +57,20 @@ pub simd fn find_fits(
   tolerance: u8,
   edit fits: [Fit],
 ) {
-  require colors.size == seen.size, fits.size == seen.size, left + seen.size < 1 << 31
+  require colors.size == seen.size, fits.size == seen.size
 
   fits.fill(no_fit)
   for swatch in swatches {
-    from = i32((swatch.area.left - left).clamp(0, seen.size))
-    to = i32((Int(swatch.area.left) + swatch.area.width - left).clamp(0, seen.size))
-    if from >= to or not swatch.has_row(y) { continue }
-
-    // Looping over just `from..to` would leave the ends to scalar code, which takes far longer.
-    for at in 0..seen.size {
-      fit = fit_of(seen[at], swatch.color, colors[at], tolerance)
-      best = fits[at]
-      fits[at] = if (from <= i32(at)) & (i32(at) < to) & is_better(fit, best) { fit } else { best }
+    if not swatch.has_row(y) { continue }
+    from = max(swatch.area.left - left, 0)
+    to = min(Int(swatch.area.left) + swatch.area.width - left, seen.size)
+    for at in from..to {
+      fits[at] = better(fits[at], fit_of(seen[at], swatch.color, colors[at], tolerance))
     }
   }
 }
 
 pub fn Swatch.has_row(self, y: Length) -> Bool { @area.top <= y < Int(@area.top) + @area.height }
-
-// Two fits that are as good as each other are equal, so the swatches' order never matters.
-inline fn is_better(a: Fit, b: Fit) -> Bool {
-  (a.share < b.share) | ((a.share == b.share) & (a.tint > b.tint))
-}
 
 // What a pixel becomes, given its best fit.
 pub inline fn key(
@@ -89,10 +80,13 @@ pub inline fn key(
   settings: Settings,
   fit: Fit,
 ) -> Keyed {
-  can_fit = (not is_protected) & pixel.stands_out(seen, backdrop, settings.tolerance)
-  if can_fit & (fit.share <= 255) {
-    pixel.separate(seen, backdrop.color, u8(fit.share), u8(fit.tint), settings)
+  does_fit = fit.is_found() & pixel.stands_out(seen, backdrop, settings.tolerance)
+  share = if does_fit {
+    fit.share()
   } else {
-    pixel.key(seen, backdrop, is_protected, settings)
+    pixel.estimated_share(seen, backdrop, settings.tolerance)
   }
+
+  own_tint = if does_fit { fit.tint() } else { 0 }
+  pixel.key_by_share(seen, backdrop, is_protected, settings, share, own_tint)
 }

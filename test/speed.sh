@@ -18,12 +18,19 @@ fi
 
 c++ -std=c++20 -O2 -Wall -Wextra -Werror -I$out hosts/cpp/speed.cpp $out/libgreenscreen.a -pthread \
   -o $out/speed
-pixels=$(valgrind -q --tool=callgrind --toggle-collect='*Keyer_key_frame_with_swatches' \
-  --callgrind-out-file=$out/counts.txt $out/speed)
-per_pixel=$(($(sed -n 's/^totals: //p' $out/counts.txt) / pixels))
 
-# Vector code takes about 15, and scalar code over 100. A 0 means that the call wasn't found.
-limit=24
-echo "key_frame took $per_pixel instructions a pixel, and may take $limit."
-test "$per_pixel" -gt 0
-test "$per_pixel" -le $limit
+# Its arguments are a number of swatches, and the most instructions that a pixel may take.
+count() {
+  pixels=$(valgrind -q --tool=callgrind --toggle-collect='*Keyer_key_frame_with_swatches' \
+    --callgrind-out-file=$out/counts.txt $out/speed "$1")
+  per_pixel=$(($(sed -n 's/^totals: //p' $out/counts.txt) / pixels))
+  echo "With $1 swatches, a frame took $per_pixel instructions a pixel, and may take $2."
+  test "$per_pixel" -gt 0  # A 0 means that the call wasn't found.
+  test "$per_pixel" -le "$2"
+}
+
+# Vector code takes about 15, and scalar code over 100.
+count 0 24
+
+# This takes about 27, which is 9 ms for 1080p. At 60 frames a second, a frame has 16.7 ms.
+count 2 36

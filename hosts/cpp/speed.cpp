@@ -1,12 +1,15 @@
 // Keys one frame, for test/speed.sh to count the instructions. It prints how many pixels that was.
+// Its argument is how many of its two swatches to use.
 #include <cstdio>
+#include <cstdlib>
 #include <vector>
 
 #include "greenscreen.hpp"
 
 using greenscreen::Pixel;
 
-int main() {
+int main(int argc, char **argv) {
+  if (argc != 2) return 2;
   const int width = 1920, height = 120;
   const Pixel wall{40, 180, 60, 255}, white{228, 228, 228, 255}, green{30, 140, 70, 255};
 
@@ -21,6 +24,11 @@ int main() {
   }
 
   greenscreen::Keyer keyer(std::vector<Pixel>(frame.size(), wall), width, height, width);
-  keyer.key_frame(frame, width, mask, similar);
+
+  // Each covers a quarter of the frame. They cross every row, and start and end between vectors.
+  std::vector<greenscreen::Swatch> swatches{{white, {477, 0, width / 4, height}},
+                                            {{200, 40, 60, 255}, {963, 0, width / 4, height}}};
+  swatches.resize(std::atoi(argv[1]));
+  keyer.key_frame_with_swatches(frame, width, mask, similar, swatches);
   std::printf("%zu\n", frame.size());
 }
