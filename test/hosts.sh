@@ -15,3 +15,4 @@ dist/tests
 compile studio
 dist/studio dist/studio.ppm > dist/studio.txt
 grep -qx 'Too similar: 376 by 416 at (1520, 344)' dist/studio.txt  # The unprotected green shirt.
+grep -qx 'Too similar: 376 by 416 at (80, 344)' dist/studio.txt  # The mint shirt that has no swatch.

@@ -70,6 +70,21 @@ inline Color dressed_set(int x, int y) {
   return with_shirt(color, x, y, bare_shirt, {60, 150, 85});
 }
 
+// A second shot has two pairs of shirts. Only the right pair gets swatches.
+constexpr int bare_mint = 270, bare_red = 700, swatched_mint = 1220, swatched_red = 1650;
+
+inline Color paired_set(int x, int y) {
+  Color color = empty_set(x, y);
+  for (int center : {bare_mint, swatched_mint}) color = with_shirt(color, x, y, center, {180, 215, 185});
+  for (int center : {bare_red, swatched_red}) color = with_shirt(color, x, y, center, {200, 40, 60});
+  return color;
+}
+
+inline std::vector<greenscreen::Swatch> swatches() {
+  return {{{180, 215, 185, 255}, {swatched_mint - 200, 320, 400, 460}},
+          {{200, 40, 60, 255}, {swatched_red - 200, 320, 400, 460}}};
+}
+
 // Takes a picture, with new noise for each seed.
 inline std::vector<Pixel> film(Color (*color_at)(int, int), unsigned seed) {
   std::minstd_rand rng(seed);

@@ -228,6 +228,30 @@ void test_the_demos_scene() {
   EXPECT(!is_reported(scene::white_shirt, 550) && !is_reported(scene::red_shirt, 550));
 }
 
+void test_the_demos_swatches() {
+  using scene::height, scene::width;
+  std::vector<Pixel> frame = scene::film(scene::paired_set, 3);
+  std::vector<uint8_t> mask(frame.size()), similar(frame.size());
+  Keyer keyer(scene::film(scene::empty_set, 1), width, height, width);
+  std::vector<Area> areas = keyer.key_frame_with_swatches(frame, width, mask, similar, scene::swatches());
+  EXPECT(areas.size() == 1 && has(areas[0], scene::bare_mint, 550));
+
+  for (int y = 0; y < height; y++) {
+    for (int x = 0; x < width; x++) {
+      Pixel out = frame[y * width + x];
+      int tint = out.green - std::max(out.red, out.blue);
+      auto depth = [&](int center) { return scene::shirt_depth(x, y, center); };
+      if (depth(scene::bare_mint) > 2) EXPECT(out.alpha < 255 && tint <= 0);
+      if (depth(scene::swatched_mint) > 30) EXPECT(out.alpha == 255 && tint >= 20);
+      if (depth(scene::swatched_red) > 10) EXPECT(out.alpha == 255);
+
+      // A red shirt's outline is half wall. With no swatch, it's an olive ring that's mostly solid.
+      if (std::abs(depth(scene::bare_red)) < 0.1) EXPECT(out.alpha > 170 && out.green > out.red / 2);
+      if (std::abs(depth(scene::swatched_red)) < 0.1) EXPECT(out.alpha < 140 && out.green < out.red / 3);
+    }
+  }
+}
+
 void test_an_area_may_fill_an_8k_frame() {
   const int width = 7680, height = 4320;
   std::vector<Pixel> frame(size_t(width) * height, wall);
@@ -397,6 +421,7 @@ int main() {
     test_vector_code_agrees_with_scalar_code(settings, swatches_over({0, 0, INT_MAX, INT_MAX}));
   }
   test_the_demos_scene();
+  test_the_demos_swatches();
   test_an_area_may_fill_an_8k_frame();
   test_eight_swatches_may_fill_an_8k_frame();
   test_the_settings_reach_the_library();
