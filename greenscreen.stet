@@ -340,9 +340,23 @@ fn key_row_with_swatches(
 ) {
   require colors.size == row.size, samples.size == row.size
   require mask.size == row.size, similar.size == row.size, row.size < 1 << 31
+  claim every x in 0..row.size {
+    spec behind = Backdrop { color: colors[x], sample: samples[x] }
+    spec keyed = swatching.keyed_at((old row)[x], behind, mask[x] != 0, settings, swatches, x, y)
+    row[x] == keyed.pixel and similar[x] == mark(keyed)
+  }
 
   var block = [no_fit; block_size]
-  for from in 0..row.size by block_size {
+  var from = 0
+  while from < row.size {
+    invariant 0 <= from <= row.size
+    invariant every x in from..row.size { row[x] == (old row)[x] }
+    invariant every x in 0..from {
+      spec behind = Backdrop { color: colors[x], sample: samples[x] }
+      spec keyed = swatching.keyed_at((old row)[x], behind, mask[x] != 0, settings, swatches, x, y)
+      row[x] == keyed.pixel and similar[x] == mark(keyed)
+    }
+
     to = min(from + block_size, row.size)
     edit fits = block[..to - from]
     swatching.find_fits(
@@ -363,6 +377,7 @@ fn key_row_with_swatches(
       settings,
       fits,
     )
+    from = to
   }
 }
 
@@ -377,6 +392,11 @@ simd fn key_block(
 ) {
   require colors.size == block.size, samples.size == block.size, fits.size == block.size
   require mask.size == block.size, similar.size == block.size
+  claim every x in 0..block.size {
+    spec behind = Backdrop { color: colors[x], sample: samples[x] }
+    spec keyed = swatching.key((old block)[x], behind, mask[x] != 0, settings, fits[x])
+    block[x] == keyed.pixel and similar[x] == mark(keyed)
+  }
 
   for x in 0..block.size {
     behind = Backdrop { color: colors[x], sample: samples[x] }

@@ -8,7 +8,7 @@ must not panic
 import ./areas { Area }
 import ./layout { Length }
 import ./mixes { Fit, better, fit_of, no_fit }
-import ./pixel { Backdrop, Keyed, Pixel, Settings }
+import ./pixel { Backdrop, Keyed, Pixel, Settings, has_lost, is_near }
 
 // `color` is from the product's brightest part, in the frame's channel order, and its alpha is
 // ignored. `area` is where it applies, in the whole frame's coordinates, and may reach outside it.
@@ -27,6 +27,8 @@ pub spec fn best_fit(
   x: Int,
   y: Int,
 ) -> Fit {
+  claim if swatches.all(swatch => not covers(swatch.area, x, y)) { result == no_fit }
+
   last = swatches.last() else return no_fit
   best = best_fit(seen, backdrop, tolerance, swatches[..swatches.size - 1], x, y)
   fit = fit_of(seen, last.color, backdrop, tolerance)
@@ -58,9 +60,16 @@ pub simd fn find_fits(
   edit fits: [Fit],
 ) {
   require colors.size == seen.size, fits.size == seen.size
+  claim every at in 0..seen.size {
+    fits[at] == best_fit(seen[at], colors[at], tolerance, swatches, left + at, y)
+  }
 
   fits.fill(no_fit)
-  for swatch in swatches {
+  for done, swatch in swatches {
+    invariant every at in 0..seen.size {
+      fits[at] == best_fit(seen[at], colors[at], tolerance, swatches[..done], left + at, y)
+    }
+
     if not swatch.has_row(y) { continue }
     from = max(swatch.area.left - left, 0)
     to = min(Int(swatch.area.left) + swatch.area.width - left, seen.size)
@@ -80,6 +89,15 @@ pub inline fn key(
   settings: Settings,
   fit: Fit,
 ) -> Keyed {
+  spec is_fitted =
+    fit != no_fit and not is_protected and not is_near(seen, backdrop, settings.tolerance + 7)
+
+  claim if is_fitted {
+    has_lost(result, seen, backdrop.color, fit.share(), fit.tint(), settings)
+  } else {
+    result == pixel.key(seen, backdrop, is_protected, settings)
+  }
+
   does_fit = fit.is_found() & pixel.stands_out(seen, backdrop, settings.tolerance)
   share = if does_fit {
     fit.share()
