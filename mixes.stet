@@ -36,7 +36,16 @@ pub inline fn Fit.share(self) -> u8 { u8(@rank / 256 % 256) }
 pub inline fn Fit.tint(self) -> u8 { u8(255 - @rank % 256) }
 
 // Two fits that are as good as each other are equal, so the order never matters.
-pub inline fn better(a: Fit, b: Fit) -> Fit { Fit { rank: min(a.rank, b.rank) } }
+pub inline fn better(a: Fit, b: Fit) -> Fit {
+  claim result == if is_as_good(a, b) { a } else { b }
+
+  Fit { rank: min(a.rank, b.rank) }
+}
+
+pub spec fn is_as_good(a: Fit, b: Fit) -> Bool {
+  if a == no_fit or b == no_fit { return b == no_fit }
+  a.share() < b.share() or (a.share() == b.share() and a.tint() >= b.tint())
+}
 
 // Whether a swatch is too green to separate from this backdrop. It compares the two ratios of tint
 // to green without dividing.

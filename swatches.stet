@@ -7,7 +7,7 @@ must not panic
 
 import ./areas { Area }
 import ./layout { Length }
-import ./mixes { Fit, better, fit_of, no_fit }
+import ./mixes { Fit, better, fit_of, is_as_good, no_fit }
 import ./pixel { Backdrop, Keyed, Pixel, Settings, has_lost, is_near }
 
 // `color` is from the product's brightest part, in the frame's channel order, and its alpha is
@@ -27,7 +27,16 @@ pub spec fn best_fit(
   x: Int,
   y: Int,
 ) -> Fit {
-  claim if swatches.all(swatch => not covers(swatch.area, x, y)) { result == no_fit }
+  claim result == no_fit or any swatch in swatches {
+    covers(swatch.area, x, y) and result == fit_of(seen, swatch.color, backdrop, tolerance)
+  }
+
+  // The least share wins, and then the most tint.
+  claim every swatch in swatches {
+    if covers(swatch.area, x, y) {
+      is_as_good(result, fit_of(seen, swatch.color, backdrop, tolerance))
+    }
+  }
 
   last = swatches.last() else return no_fit
   best = best_fit(seen, backdrop, tolerance, swatches[..swatches.size - 1], x, y)
