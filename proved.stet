@@ -3,9 +3,11 @@
 
 import ./areas
 import ./backdrop
-import ./greenscreen { Area, Keyer, Length, Pixel, Settings, default_settings }
+import ./greenscreen { Area, Keyer, Length, Pixel, Settings, Swatch, are_allowed, default_settings }
 import ./layout { Layout }
 import ./pixel { Keyed, is_separated, is_within }
+import ./swatch_rules { applies, is_near_a_mix }
+import ./swatches as swatching
 
 // What a whole frame became.
 pub data Output { frame: List<Pixel>, similar: List<u8> }
@@ -196,6 +198,195 @@ pub fn keyed_both_ways(
     mask[first_byte..first_byte + bytes],
     edit strip_similar,
   )
+
+  (Output { frame, similar }, Output { frame: strip, similar: strip_similar })
+}
+
+// Rules 1, 2, 3, 6 and 11, for each pixel of a frame that has swatches.
+pub fn keyed_with_swatches(
+  keyer: Keyer,
+  seen: [Pixel],
+  stride: i32,
+  mask: [u8],
+  stale: [u8],
+  swatches: [Swatch],
+) -> Output {
+  claim if succeeds {
+    every y in 0..keyer.height {
+      every x in 0..keyer.width {
+        spec before = seen[y * stride + x]
+        spec after = result.frame[y * stride + x]
+        spec is_marked = result.similar[y * keyer.width + x] == 255
+
+        after.green <= before.green
+          and max(after.red, max(after.green, after.blue)) <= after.alpha
+          and if mask[y * keyer.width + x] != 0 {
+            after == Pixel { ..before, alpha: 255 } and not is_marked
+          } else if keyer.is_near_backdrop(before, x, y, keyer.settings.tolerance) {
+            after == Pixel { red: 0, green: 0, blue: 0, alpha: 0 } and not is_marked
+          } else {
+            is_marked or 255 - after.alpha < keyer.settings.similar_share
+          }
+      }
+    }
+  }
+
+  // With the defaults, whatever is partly see-through is marked.
+  claim if succeeds and keyer.settings == default_settings() {
+    every y in 0..keyer.height {
+      every x in 0..keyer.width {
+        if 0 < result.frame[y * stride + x].alpha < 255 {
+          result.similar[y * keyer.width + x] == 255
+        }
+      }
+    }
+  }
+
+  // A pixel of a swatch's color keeps it.
+  claim if succeeds {
+    every y in 0..keyer.height {
+      every x in 0..keyer.width {
+        spec before = seen[y * stride + x]
+        spec is_a_swatch = any swatch in swatches {
+          applies(swatch, keyer.backdrop_at(x, y).color, x, y)
+            and is_within(before, swatch.color, 0)
+        }
+
+        if is_a_swatch and not keyer.is_near_backdrop(before, x, y, keyer.settings.tolerance + 7) {
+          result.frame[y * stride + x] == Pixel { ..before, alpha: 255 }
+        }
+      }
+    }
+  }
+
+  var frame = copy seen, similar = copy stale
+  _ = keyer.key_frame_with_swatches(edit frame, stride, mask, edit similar, swatches)
+  prove every y in 0..keyer.height {
+    every x in 0..keyer.width {
+      spec keyed = Keyed {
+        pixel: frame[y * stride + x],
+        is_too_similar: similar[y * keyer.width + x] == 255,
+      }
+
+      keyed == swatching.keyed_at(
+        seen[y * stride + x],
+        keyer.backdrop_at(x, y),
+        mask[y * keyer.width + x] != 0,
+        keyer.settings,
+        swatches,
+        x,
+        y,
+      )
+    }
+  }
+
+  Output { frame, similar }
+}
+
+// Rule 12: a pixel that can't fit gets the bytes that `key_frame` gives it.
+pub fn keyed_with_and_without(
+  keyer: Keyer,
+  seen: [Pixel],
+  stride: i32,
+  mask: [u8],
+  stale: [u8],
+  swatches: [Swatch],
+) -> (Output, Output) {
+  claim if succeeds {
+    every y in 0..keyer.height {
+      every x in 0..keyer.width {
+        spec at = y * stride + x
+        spec byte = y * keyer.width + x
+        spec behind = keyer.backdrop_at(x, y).color
+        spec may_fit = mask[byte] == 0
+          and not keyer.is_near_backdrop(seen[at], x, y, keyer.settings.tolerance + 7)
+          and any swatch in swatches {
+            applies(swatch, behind, x, y)
+              and is_near_a_mix(seen[at], swatch.color, behind, keyer.settings.tolerance + 2)
+          }
+
+        may_fit
+          or (result.0.frame[at] == result.1.frame[at]
+            and result.0.similar[byte] == result.1.similar[byte])
+      }
+    }
+  }
+
+  var frame = copy seen, similar = copy stale
+  _ = keyer.key_frame_with_swatches(edit frame, stride, mask, edit similar, swatches)
+  var plain = copy seen, plain_similar = copy stale
+  _ = keyer.key_frame(edit plain, stride, mask, edit plain_similar)
+  (Output { frame, similar }, Output { frame: plain, similar: plain_similar })
+}
+
+// Rules 4 and 13: any strip gets the bytes that its rows get in the whole frame, even if it's given
+// the swatches in another order.
+pub fn keyed_both_ways_with_swatches(
+  keyer: Keyer,
+  seen: [Pixel],
+  stride: i32,
+  mask: [u8],
+  stale: [u8],
+  top: i32,
+  rows: i32,
+  swatches: [Swatch],
+  reordered: [Swatch],
+) -> (Output, Output) {
+  require 0 <= top, 1 <= rows, top + rows <= keyer.height, keyer.width <= stride
+  require (keyer.height - 1) * stride + keyer.width <= seen.size <= keyer.height * stride
+  require mask.size == keyer.height * keyer.width, stale.size == mask.size
+  proved require are_allowed(swatches) and is_permutation(swatches, reordered)
+  claim succeeds
+    and result.0.frame.size == seen.size
+    and result.1.similar.size == rows * keyer.width
+
+  claim if succeeds {
+    spec whole = result.0
+    spec strip = result.1
+    every y in 0..rows {
+      every x in 0..keyer.width {
+        strip.frame[y * stride + x] == whole.frame[(top + y) * stride + x]
+          and strip.similar[y * keyer.width + x] == whole.similar[(top + y) * keyer.width + x]
+      }
+    }
+  }
+
+  var frame = copy seen, similar = copy stale
+  _ = keyer.key_frame_with_swatches(edit frame, stride, mask, edit similar, swatches)
+
+  first_pixel = Int(top) * stride
+  first_byte = top * keyer.width
+  bytes = rows * keyer.width
+  var strip = copy seen[first_pixel..first_pixel + Int(rows - 1) * stride + keyer.width]
+  var strip_similar = List.filled(bytes, u8(0))
+  keyer.key_strip_with_swatches(
+    top,
+    rows,
+    edit strip,
+    stride,
+    mask[first_byte..first_byte + bytes],
+    edit strip_similar,
+    reordered,
+  )
+
+  prove every y in 0..rows {
+    every x in 0..keyer.width {
+      spec before = seen[(top + y) * stride + x]
+      spec behind = keyer.backdrop_at(x, top + y).color
+      swatching.best_fit(before, behind, keyer.settings.tolerance, swatches, x, top + y)
+        == swatching.best_fit(before, behind, keyer.settings.tolerance, reordered, x, top + y)
+    }
+  } by {
+    swatch_rules.the_order_never_matters(
+      seen[(top + y) * stride + x],
+      keyer.backdrop_at(x, top + y).color,
+      keyer.settings.tolerance,
+      swatches,
+      reordered,
+      x,
+      top + y,
+    )
+  }
 
   (Output { frame, similar }, Output { frame: strip, similar: strip_similar })
 }
