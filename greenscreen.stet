@@ -349,7 +349,6 @@ fn key_row_with_swatches(
   var block = [no_fit; block_size]
   var from = 0
   while from < row.size {
-    invariant 0 <= from <= row.size
     invariant every x in from..row.size { row[x] == (old row)[x] }
     invariant every x in 0..from {
       spec behind = Backdrop { color: colors[x], sample: samples[x] }

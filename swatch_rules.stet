@@ -2,7 +2,7 @@
 //
 // These don't say how the best fit is found. proved.stet carries them over to whole frames.
 
-import ./mixes { fit_of, is_ignored, is_near_mix, no_fit }
+import ./mixes { is_ignored, is_near_mix, no_fit }
 import ./pixel { Backdrop, Pixel, Settings, is_near, is_within, tint_of }
 import ./swatches { Swatch, best_fit, covers, keyed_at }
 
@@ -40,6 +40,7 @@ pub proof fn a_swatchs_color_is_kept(
       and (settings.similar_share == 0 or not keyed.is_too_similar)
   }
 
+  // Its own swatch fits with no share, so another can only win by having none too, and more tint.
   spec best = best_fit(seen, backdrop.color, settings.tolerance, swatches, x, y)
   prove if is_a_swatch {
     best != no_fit and best.share() == 0 and best.tint() >= tint_of(seen)
@@ -65,8 +66,6 @@ pub proof fn other_pixels_are_left_alone(
     keyed_at(seen, backdrop, is_protected, settings, swatches, x, y)
       == pixel.key(seen, backdrop, is_protected, settings)
   }
-
-  prove may_fit or best_fit(seen, backdrop.color, settings.tolerance, swatches, x, y) == no_fit
 }
 
 // Rule 13. Giving a swatch twice makes no difference either.

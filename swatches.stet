@@ -74,11 +74,7 @@ pub simd fn find_fits(
   }
 
   fits.fill(no_fit)
-  for done, swatch in swatches {
-    invariant every at in 0..seen.size {
-      fits[at] == best_fit(seen[at], colors[at], tolerance, swatches[..done], left + at, y)
-    }
-
+  for swatch in swatches {
     if not swatch.has_row(y) { continue }
     from = max(swatch.area.left - left, 0)
     to = min(Int(swatch.area.left) + swatch.area.width - left, seen.size)

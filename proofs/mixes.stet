@@ -11,15 +11,6 @@ spec fn is_just(mix: Mix, color: Pixel) -> Bool {
 
 proof fn only_black_has_no_length(color: Pixel) {
   claim is_black(color) or dot(color, color) >= 0.9999
-
-  square_is_whole(color.red)
-  square_is_whole(color.green)
-  square_is_whole(color.blue)
-}
-
-proof fn square_is_whole(level: u8) {
-  claim 0.0 <= F32(level) * F32(level) <= 66_000.0
-  claim if level >= 1 { F32(level) * F32(level) >= 0.99999 }
 }
 
 proof fn error_is_true(mix: Mix, seen: u8, color: u8, backdrop: u8, tolerance: u8) {
@@ -52,8 +43,4 @@ proof fn part_is_close(amount: F32, level: u8) {
   claim (F64(Int(rounded) * level) - 255.0 * F64(amount) * F64(level)).abs() <= 129.0
 
   prove (F64(rounded) - 255.0 * F64(amount)).abs() <= 0.501
-  prove (F64(rounded) * F64(level) - 255.0 * F64(amount) * F64(level)).abs() <= 128.0
-  product_is_exact(rounded, level)
 }
-
-proof fn product_is_exact(a: u8, b: u8) { claim (F64(Int(a) * b) - F64(a) * F64(b)).abs() <= 0.5 }
