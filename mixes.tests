@@ -1,4 +1,3 @@
-import arrays
 import random { Rng }
 import ./helpers { any_color, brown, mint, red_cloth, rgb, wall }
 
@@ -75,11 +74,11 @@ fn exact_mix(seen: Pixel, color: Pixel, backdrop: Pixel) -> ExactMix {
 }
 
 // What's left in each channel with this share, at the best brightness.
-fn least_differences(seen: [F64; 3], color: [F64; 3], backdrop: [F64; 3], share: F64) -> [F64; 3] {
-  left = arrays.map([0, 1, 2], i => seen[i] - share * backdrop[i])
+fn least_differences(seen: [F64; 3], color: [F64; 3], backdrop: [F64; 3], share: F64) -> List<F64> {
+  left = List.filled_by(3, i => seen[i] - share * backdrop[i])
   along = left[0] * color[0] + left[1] * color[1] + left[2] * color[2]
   brightness = if along > 0.0 { min(along / color.sum(level => level * level), 1.0) } else { 0.0 }
-  arrays.map([0, 1, 2], i => left[i] - brightness * color[i])
+  List.filled_by(3, i => left[i] - brightness * color[i])
 }
 
 fn is_ignored_by_model(color: Pixel, backdrop: Pixel) -> Bool {
@@ -107,12 +106,12 @@ fn expect_as_model(seen: Pixel, color: Pixel, backdrop: Pixel, tolerance: u8) {
 // A pixel near a mix, whose amounts may be a little under none or over all.
 fn near_a_mix(color: Pixel, backdrop: Pixel, edit rng: Rng) -> Pixel {
   (brightness, share, noise) = (rng.below(320) - 32, rng.below(320) - 32, rng.below(16))
-  [r, g, b] = arrays.map([0, 1, 2], i => {
+  channels = List.filled_by(3, i => {
     light = (levels(color)[i] * F64(brightness) + levels(backdrop)[i] * F64(share)) / 255.0
     (light + F64(rng.below(2 * noise + 1) - noise)).to_int_clamped(0, 255)
   })
 
-  rgb(r, g, b)
+  rgb(channels[0], channels[1], channels[2])
 }
 
 test "any pixel fits as it does in the slow model" (
