@@ -11,8 +11,9 @@ transparency, and the areas that were too similar to separate are reported.
     c++ -std=c++20 -O2 -Idist/c hosts/cpp/studio.cpp dist/c/libgreenscreen.a -pthread -o dist/studio
     dist/studio dist/studio.ppm
 
-The demo draws shirts and a goblet in front of an unevenly lit wall, and keys them. It prints the
-areas that were too similar, and saves a picture of the frame before and after.
+The demo draws shirts and a goblet in front of an unevenly lit wall, and keys them. A second frame has
+a mint and a red shirt twice, without swatches on the left and with them on the right. It prints the
+areas that were too similar, and saves a picture of each frame before and after.
 
 ## Use it
 
@@ -54,22 +55,75 @@ int main() {
 On one core of a Xeon with AVX2, a 1080p frame takes about 5 ms and a 4K one 20 ms. Making a Keyer
 takes about 0.3 s and 1 s.
 
-The share is read from green that's above both red and blue. So spill that's too weak to make a
-color greenish, as on skin or red cloth, stays, and the blurred edge of a strongly colored product
-comes out more solid and duller than it really is. On yellow, spill is overestimated, so the cloth
-turns slightly see-through a little sooner than a gray one would.
+With no swatch, the share is read from green that's above both red and blue. So spill that's too weak
+to make a color greenish, as on skin or red cloth, stays, and the blurred edge of a strongly colored
+product comes out more solid and duller than it really is. On yellow, spill is overestimated, so the
+cloth turns slightly see-through a little sooner than a gray one would.
 
-**An empty report doesn't mean that the key is right.** With the defaults, these may get no area:
+**An empty report doesn't mean that the key is right.** With the defaults and no swatches, these may
+get no area:
 
 - Red or blue glass and sheer cloth, which can come out solid, with the wall's light in their color.
 - Green cloth that's so pale that it stays opaque. It's taken for spill, and loses its green tint,
-  which is up to 15 levels on a wall of (40, 180, 60), or 32 on a gray floor. Protect it.
+  which is up to 15 levels on a wall of (40, 180, 60), or 32 on a gray floor. Give it a swatch.
 - Green pinstripes that cover under a quarter of a tile, a green strap that's up to 8 pixels wide, and
   a striped patch that's under 31 pixels across. Stripes with 8 pixels or more between them can be missed
   too. They all turn into holes, which are marked in `similar`. Protect them too.
 - A product within the tolerance of the backdrop, which vanishes unless it's protected.
 - Glass in front of a gray floor or a very dark part of the wall, which comes out solid. Light the wall
   so that its green is everywhere at least 24 levels above its red and blue.
+
+## Swatches
+
+A swatch says what color a product is, and in which rectangle. Mint or olive cloth then stays solid and
+keeps its color, red or blue cloth loses its ring, and spill comes off skin.
+
+```cpp
+std::vector<greenscreen::Swatch> swatches{
+    {.color = {180, 215, 185, 255}, .area = {.left = 200, .top = 100, .width = 600, .height = 900}}};
+areas = keyer.key_frame_with_swatches(frame, stride, mask, similar, swatches);
+```
+
+- A frame may have up to 8, and they may change with every frame. More than that, or a width or height
+  under 1, throws `greenscreen::Refused`.
+- `key_strip_with_swatches` takes them too. A rectangle is always in the whole frame's coordinates, and
+  may reach outside it.
+- A *mix* is the swatch's color at any brightness from black to its own, plus any share of the backdrop,
+  or none where the empty set isn't green. A pixel in the rectangle *fits* if the nearest mix is within
+  the tolerance in every channel, unless it's protected or doesn't stand out, as defined below.
+- A pixel that fits loses that share, and then any tint beyond the swatch's own. Its opacity and mark
+  follow from the share as usual. If several swatches fit, the least share wins, and then the most tint.
+
+**To pick one,** take the color from the camera's frame, in its channel order, at the product's
+brightest part. Darker folds are mixes, but anything brighter than the swatch either doesn't fit or is
+put down to the wall showing through. Stay away from edges and shiny spots, and from spill, which would
+be kept as the product's own. Give each color of a pattern its own swatch. Draw the rectangle around
+the product and its soft edge, with as little else in it as you can.
+
+**Their limits:**
+
+- One frame can't tell a brown belt from the soft edge of a red dress, since both are red plus wall.
+  With a red swatch the belt is see-through and marked, until it has a swatch too. The dress's edge is
+  then solid wherever it has the belt's color, with no mark, so keep the belt's rectangle tight.
+- Anything else in the rectangle that fits is taken for the product. So gray that's near a mint swatch's
+  mixes can keep a green tint, and light spill on it can be misjudged.
+- A soft edge that fits is see-through, so it's marked like any other. One that's blurred over 4 pixels
+  and has spill beside it can get small areas, where a solid ring got none.
+- On a green wall, a swatch is ignored, with no error, if its tint over its green is more than two
+  thirds of the wall's. On (40, 180, 60), that's anything greener than (50, 90, 50). Protect it instead.
+
+**Their cost** goes by the area that they cover, and a row that has none pays nothing. For a 1080p
+frame, on the same core when it's otherwise idle:
+
+| Swatches | Time |
+|-|-|
+| None | 5.5 ms |
+| Two, each over a quarter of the frame | 9 ms |
+| One over the whole frame | 11.5 ms |
+| Eight over the whole frame | 50 ms |
+
+At 60 frames a second, a frame has 16.7 ms. Once the rectangles add up to a whole frame, or the machine
+is busy, key it in strips on several threads.
 
 ## What's proved
 
@@ -78,7 +132,8 @@ The model has two colors for each place: the empty set's own pixel, and the mean
 tolerance of both. What's subtracted from a pixel is a share of the mean. A color's *tint* is how far
 its green is above both its red and its blue.
 
-**Each pixel,** for every frame, mask and setting (proved.stet, pixel.stet and the exports' claims):
+**Each pixel, with no swatches,** for every frame, mask and setting (proved.stet, pixel.stet and the
+exports' claims):
 
 - A protected pixel is fully opaque, with exactly its original color, and isn't marked in `similar`.
 - An unprotected pixel that matches becomes fully transparent, and isn't marked.
@@ -92,7 +147,7 @@ its green is above both its red and its blue.
 - With the defaults, every pixel that comes out partly see-through is marked.
 - Any strip gets the same bytes as its rows do in the whole frame, in both the frame and `similar`.
 
-**What that does to an unprotected product** (optics.stet):
+**What that does to an unprotected product,** with no swatches (optics.stet):
 
 - Take a gray or white product or glass that stands out from a backdrop with a tint of 24 or more.
   Its own color comes back to within a margin of 255 / tint levels, rounded up, which is 3 on a wall
@@ -114,6 +169,25 @@ The claims about gray suppose that light adds up in the frame's levels, with no 
 clipped at 255, and that the mean is the backdrop's true color. They say nothing about colored glass,
 or spill on colored cloth.
 
+**Each pixel, with any swatches** (proved.stet, swatch_rules.stet, swatches.stet and mixes.stet):
+
+- A protected pixel, and one that doesn't stand out, gets the bytes and mark that it gets with no
+  swatches. So does one that's over 2 levels beyond the tolerance of every mix, of each swatch that
+  covers it and isn't ignored there.
+- A pixel of exactly a swatch's color, in its rectangle, stays opaque and keeps that color, whatever
+  other swatches there are, unless it doesn't stand out or the swatch is ignored. It isn't marked,
+  unless `similar_share` is 0.
+- Of the swatches that a pixel is found to fit, the one with the least share wins, and then the one with
+  the most tint. The pixel gets exactly the color, opacity and mark that `has_lost` in pixel.stet gives
+  for those two. Some mix with that share is within the tolerance of it, plus 2 levels. That it's the
+  nearest mix is only tested.
+- No channel goes up, nor does the tint, and no channel is above the alpha.
+- An unprotected pixel that doesn't match, and loses `similar_share` of its opacity or more, is marked.
+  With the defaults, every pixel that comes out partly see-through is marked, and one that doesn't match
+  and isn't marked loses no more color than the limit above.
+- On a backdrop with less tint than 24, a pixel that stands out stays opaque.
+- Any strip gets the same bytes as its rows do in the whole frame, with the swatches in any order.
+
 **The model** (the claims on `Keyer.new`, and proved.stet):
 
 - The mean at each place is of the empty set's 5 by 5 pixels around it, rounded, and leaves out those
@@ -121,7 +195,7 @@ or spill on colored cloth.
 - An unprotected pixel that's within the tolerance of the empty set's pixel at its place vanishes,
   whatever creases or texture the wall has. So keying the picture of the empty set leaves nothing.
 
-**The report** (`is_report` in areas.stet, which `key_frame` and `find_areas` both claim):
+**The report** (`is_report` in areas.stet, which `find_areas` and both calls that key a frame claim):
 
 - Each tile that counts lies within an area. So a marked patch of 12 by 12 always has an area on it,
   and so does one of 31 by 31 that marked stripes run across, with at most 3 rows between them.
@@ -130,8 +204,9 @@ or spill on colored cloth.
 
 **The calls:**
 
-- A call is refused exactly when its sizes don't fit, and then changes nothing. Padding is left alone.
-- Every call ends without a panic, and `key_strip` never allocates. Running out of memory in another
+- A call is refused exactly when its sizes don't fit, or it has over 8 swatches or one with a width or
+  height under 1. It then changes nothing. Padding is left alone.
+- Every call ends without a panic, and keying a strip never allocates. Running out of memory in another
   call does abort the process.
 
 ## What's only tested
@@ -139,17 +214,22 @@ or spill on colored cloth.
 - That tiles which touch make one area, that each group has just one, and the order of the areas.
 - That one band of marks, 4 pixels wide and straight across or down, gets no area, away from tiles
   that are cut short.
+- That folds, soft edges and spill are found to fit their swatch, with the nearest mix's share. They're
+  compared with a slow search, and agree to within 0.75 of a 255th in the share, and 0.6 of a level in
+  where fitting stops.
 - How much noise the model's mean removes, and which problem a refusal names.
 - The C++ header, the compiled vector code and keying from several threads, by test/hosts.sh. The
   proofs are about the Stet source, and stop at the C interface.
-- That keying keeps its vector code, by test/speed.sh. It reads the compiler's notes, and counts the
-  instructions that a frame takes, so a busy machine makes no difference. The count needs valgrind and
-  AVX2, and without them the script says that it was skipped.
+- That keying keeps its vector code, with no swatches and with two, by test/speed.sh. It reads the
+  compiler's notes, and counts the instructions that a frame takes, so a busy machine makes no
+  difference. The count needs valgrind and AVX2, and without them the script says that it was skipped.
+  The times above were measured by hand.
 
 All the tests use drawn pictures, and none uses real footage.
 
 ## What's checked at run time
 
-Besides the sizes, each call checks that the frame and the two masks don't overlap. If they do, the C++
-header throws `std::invalid_argument`, and a direct call from C aborts the process. Nothing can check
-that a buffer is really as long as its caller says.
+Besides the sizes, each call checks that the frame and the two masks don't overlap, and that the
+swatches aren't in the frame or in `similar`. Otherwise the C++ header throws `std::invalid_argument`,
+and a direct call from C aborts the process. Nothing can check that a buffer is really as long as its
+caller says.

@@ -1,8 +1,9 @@
 // Keys one pixel against the color that the backdrop has behind it.
 //
 // A camera sees `product + share * backdrop`, where the share is how much of the backdrop shows
-// through, or spills onto the product. An unprotected product is taken to have no green tint of its
-// own, so the tint that's seen gives the share. Shares are counted in 255ths.
+// through, or spills onto the product. Unless a swatch says otherwise, an unprotected product is
+// taken to have no green tint of its own, so the tint that's seen gives the share. Shares are
+// counted in 255ths.
 
 must not panic
 
