@@ -1,35 +1,41 @@
 # Notes
 
 ## Open questions about the spec
-None.
+- **Should a window clear a protected pixel that's outside it?** The window's ticket says that
+  everything outside is cleared. But SPEC.md and rule 1 say that a protected pixel stays opaque, and the
+  ticket doesn't list that among the rules that stop at the window. So for now it stays, with its exact
+  color and no mark. To cut it off too, the studio's program has to zero the mask out there.
 
 ## Rules that must always hold
-1. A protected pixel stays fully opaque, with exactly its original color.
+1. A protected pixel stays fully opaque, with exactly its original color, even outside a window.
 2. An unprotected pixel that matches the backdrop at its place becomes fully transparent. Being within
    the tolerance of the empty set's own pixel there is always enough. So the empty set vanishes,
    however unevenly it's lit and however it's creased.
 3. Removing spill never adds green.
-4. Keying a frame in strips gives the same bytes as keying it whole.
+4. Keying a frame in strips gives the same bytes as keying it whole, with any window or none.
 5. A product with no green in it, and unlike the backdrop, stays solid and keeps its color, unless it
    fits a swatch.
 6. Nothing that can be told from the backdrop fades far without being marked as too similar. With the
    defaults, every pixel that comes out partly see-through is marked.
 7. A call with the wrong sizes is refused and changes nothing. So is one with more than 8 swatches, or
-   with a swatch whose width or height is under 1. It never crashes the studio's program.
+   with a swatch or a window whose width or height is under 1. It never crashes the studio's program.
 8. Every tile that counts lies within an area, and no area is reported without one. Wherever a patch
    of 12 by 12 pixels is marked, an area is reported.
 9. Light spill on a gray or white product makes no hole in it, and isn't marked as too similar,
    unless it fits a swatch. With the defaults, spill is light up to about an eighth of the wall.
 10. A frame is keyed in time for live video, so the loops over its pixels keep their vector code. With
-    no swatches it pays nothing for them. With two, each over a quarter of a 1080p frame, one core
-    keys 60 frames a second.
+    no swatches or no window it pays nothing for them. With two swatches, each over a quarter of a 1080p
+    frame, one core keys 60 frames a second, with a window or without.
 11. An unprotected pixel of exactly a swatch's color, in its rectangle, stays opaque and keeps that
     color, whatever other swatches there are. The only exceptions are where it doesn't stand out, or
     the swatch is ignored as too green.
 12. A pixel that fits no swatch gets exactly the bytes and mark that it gets with no swatches.
 13. The order of the swatches never matters.
+14. A pixel inside a window gets exactly the bytes and mark that it gets with no window.
+15. No pixel outside a window is marked. An unprotected one becomes (0, 0, 0, 0), whatever its color.
 
-Every rule holds with any swatches, apart from where 5 and 9 say otherwise.
+Every rule holds with any swatches, apart from where 5 and 9 say otherwise. With a window, 5, 6, 9 and
+11 hold only inside it, and the rest hold everywhere.
 
 ## Other rules that a user would notice
 - The alpha of the frame, the plate and a swatch is ignored on the way in. Levels are used as they are,
@@ -48,7 +54,8 @@ Every rule holds with any swatches, apart from where 5 and 9 say otherwise.
 - Transparency starts above `spill_share`, and grows twice as fast as the share until it has caught up.
 - Just past the tolerance of the nearer of the model's two colors, a pixel counts as mostly backdrop,
   by 32/255 less for each level. So it fades in over 8 levels, unless its tint gives a larger share.
-- A `similar_share` of 0 marks every unprotected pixel that doesn't match, whatever its color.
+- A `similar_share` of 0 marks every unprotected pixel that doesn't match, whatever its color, unless
+  it's outside a window.
 - A highlight on glass is made as opaque as it's bright, so no channel is ever above the alpha.
 - An area is the rectangle around a group of counted tiles that touch, even at a corner, whichever way
   they count. Areas are in the reading order of each group's first tile.
@@ -60,4 +67,5 @@ Every rule holds with any swatches, apart from where 5 and 9 say otherwise.
 - Swatches are compared by their shares in whole 255ths. So where two shares round alike, the swatch
   with more tint wins.
 - A swatch that's ignored as too green raises no error. Its product is keyed as with no swatch.
-- Bad swatches are refused even for a strip that has no rows, or that none of them touches.
+- Bad swatches or a bad window are refused even for a strip that has no rows, or that they don't touch.
+  So are bad swatches that lie outside the window.
