@@ -15,6 +15,7 @@ import ./layout { Layout }
 import ./mixes { Fit, no_fit }
 import ./pixel { Keyed }
 import ./swatches as swatching
+import ./window as windowing
 
 pub type Area = areas.Area
 pub type Backdrop = pixel.Backdrop
@@ -39,6 +40,7 @@ pub table Problem     | message: Str {
   wrong_similar_size  | "the mask of similar pixels needs one byte for each pixel"
   too_many_swatches   | "there can't be more than 8 swatches"
   empty_swatch        | "a swatch's width and height have to be at least 1"
+  empty_window        | "the window's width and height have to be at least 1"
 }
 
 export fn describe(problem: Problem) -> Str { problem.message }
@@ -54,7 +56,7 @@ pub type Keyer {
   // vectorized, and a frame would take four times as long.
   colors: List<Pixel>,
   samples: List<Pixel>,
-} where width >= 1 and colors.size == height * width and samples.size == colors.size
+} where width >= 1 and height >= 1 and colors.size == height * width and samples.size == colors.size
 
 // Models the backdrop from `plate`, a picture of the empty set, which isn't needed afterward.
 export fn Keyer.new(
@@ -187,6 +189,53 @@ export fn Keyer.key_strip_with_swatches(
     every at in 0..frame.size { at % stride < @width or frame[at] == (old frame)[at] }
   }
 
+  @key_strip_in_window(top, rows, edit frame, stride, mask, edit similar, @whole_frame(), swatches)
+}
+
+// Keys a strip as `key_strip_with_swatches` does inside `window`, which is in the whole frame's
+// coordinates. Outside it nothing is marked, and each pixel is cleared unless it's protected.
+export fn Keyer.key_strip_in_window(
+  self,
+  top: i32,
+  rows: i32,
+  edit frame: [Pixel],
+  stride: i32,
+  mask: [u8],
+  edit similar: [u8],
+  window: Area,
+  swatches: [Swatch],
+) fails Problem {
+  claim succeeds
+    == (0 <= top
+      and 0 <= rows
+      and top + rows <= @height
+      and stride >= @width
+      and (if rows == 0 { 0 } else { (rows - 1) * stride + @width }) <= frame.size <= rows * stride
+      and mask.size == rows * @width
+      and similar.size == rows * @width
+      and are_allowed(swatches)
+      and window.width >= 1
+      and window.height >= 1)
+
+  claim never allocates
+  claim if fails { frame == old frame and similar == old similar }
+
+  // What a pixel becomes depends on its own color, place and protection, and not on the strip.
+  claim if succeeds {
+    every y in 0..rows {
+      every x in 0..@width {
+        spec seen = (old frame)[y * stride + x]
+        spec keyed = @keyed_in_window(seen, x, top + y, mask[y * @width + x], window, swatches)
+        frame[y * stride + x] == keyed.pixel and similar[y * @width + x] == mark(keyed)
+      }
+    }
+  }
+
+  // The padding is left alone.
+  claim if succeeds {
+    every at in 0..frame.size { at % stride < @width or frame[at] == (old frame)[at] }
+  }
+
   if top < 0 or rows < 0 or rows > @height - top { fail :strip_outside_frame }
   if stride < @width { fail :short_stride }
   shape = Layout { width: @width, rows, stride }
@@ -195,17 +244,14 @@ export fn Keyer.key_strip_with_swatches(
   if similar.size != mask.size { fail :wrong_similar_size }
   if swatches.size > max_swatches { fail :too_many_swatches }
   if swatches.any(swatch => swatch.area.width < 1 or swatch.area.height < 1) { fail :empty_swatch }
+  if window.width < 1 or window.height < 1 { fail :empty_window }
 
   for y in 0..shape.rows {
     invariant every done in 0..y {
       every x in 0..@width {
-        spec keyed = @keyed_at(
-          (old frame)[done * stride + x],
-          x,
-          top + done,
-          mask[done * @width + x],
-          swatches,
-        )
+        spec seen = (old frame)[done * stride + x]
+        spec keyed =
+          @keyed_in_window(seen, x, top + done, mask[done * @width + x], window, swatches)
         frame[done * stride + x] == keyed.pixel and similar[done * @width + x] == mark(keyed)
       }
     }
@@ -216,26 +262,14 @@ export fn Keyer.key_strip_with_swatches(
 
     in_frame = y * shape.stride
     in_mask = y * @width
-    in_model = (top + y) * @width
-    edit row = frame[in_frame..in_frame + @width]
-    edit marks = similar[in_mask..in_mask + @width]
-    colors = @colors[in_model..in_model + @width]
-    samples = @samples[in_model..in_model + @width]
-    row_mask = mask[in_mask..in_mask + @width]
-    if swatches.any(swatch => swatch.has_row(top + y)) {
-      key_row_with_swatches(
-        edit row,
-        colors,
-        samples,
-        row_mask,
-        edit marks,
-        @settings,
-        swatches,
-        top + y,
-      )
-    } else {
-      key_row(edit row, colors, samples, row_mask, edit marks, @settings)
-    }
+    @key_row_in_window(
+      top + y,
+      edit frame[in_frame..in_frame + @width],
+      mask[in_mask..in_mask + @width],
+      edit similar[in_mask..in_mask + @width],
+      window,
+      swatches,
+    )
   }
 }
 
@@ -299,8 +333,91 @@ export fn Keyer.key_frame_with_swatches(
     every at in 0..frame.size { at % stride < @width or frame[at] == (old frame)[at] }
   }
 
-  @key_strip_with_swatches(0, i32(@height), edit frame, stride, mask, edit similar, swatches)
+  @key_frame_in_window(edit frame, stride, mask, edit similar, @whole_frame(), swatches)
+}
+
+// Keys a frame as `key_frame_with_swatches` does inside `window`. Outside it nothing is marked, and
+// each pixel is cleared unless it's protected.
+export fn Keyer.key_frame_in_window(
+  self,
+  edit frame: [Pixel],
+  stride: i32,
+  mask: [u8],
+  edit similar: [u8],
+  window: Area,
+  swatches: [Swatch],
+) -> List<Area> fails Problem {
+  claim succeeds
+    == (stride >= @width
+      and (@height - 1) * stride + @width <= frame.size <= @height * stride
+      and mask.size == @height * @width
+      and similar.size == @height * @width
+      and are_allowed(swatches)
+      and window.width >= 1
+      and window.height >= 1)
+
+  claim if fails { frame == old frame and similar == old similar }
+  claim if succeeds { areas.is_report(result, similar, @width, @height) }
+
+  // The padding is left alone.
+  claim if succeeds {
+    every at in 0..frame.size { at % stride < @width or frame[at] == (old frame)[at] }
+  }
+
+  @key_strip_in_window(0, i32(@height), edit frame, stride, mask, edit similar, window, swatches)
   @find_areas(similar)
+}
+
+// The window of a call that has none.
+fn Keyer.whole_frame(self) -> Area {
+  Area { left: 0, top: 0, width: i32(@width), height: i32(@height) }
+}
+
+// Keys the part of row `y` that's inside the window, and clears the rest.
+fn Keyer.key_row_in_window(
+  self,
+  y: Length,
+  edit row: [Pixel],
+  mask: [u8],
+  edit similar: [u8],
+  window: Area,
+  swatches: [Swatch],
+) {
+  require y < @height, row.size == @width, mask.size == @width, similar.size == @width
+  claim every x in 0..@width {
+    spec keyed = @keyed_in_window((old row)[x], x, y, mask[x], window, swatches)
+    row[x] == keyed.pixel and similar[x] == mark(keyed)
+  }
+
+  (from, to) = windowing.columns_inside(window, y, @width)
+  if from > 0 {
+    windowing.clear(edit row[..from], mask[..from], edit similar[..from])
+  }
+
+  if to < @width {
+    windowing.clear(edit row[to..], mask[to..], edit similar[to..])
+  }
+
+  in_model = y * @width
+  edit inside = row[from..to]
+  edit marks = similar[from..to]
+  colors = @colors[in_model + from..in_model + to]
+  samples = @samples[in_model + from..in_model + to]
+  if swatches.any(swatch => swatch.has_row(y)) {
+    key_row_with_swatches(
+      edit inside,
+      colors,
+      samples,
+      mask[from..to],
+      edit marks,
+      @settings,
+      swatches,
+      from,
+      y,
+    )
+  } else {
+    key_row(edit inside, colors, samples, mask[from..to], edit marks, @settings)
+  }
 }
 
 simd fn key_row(
@@ -327,7 +444,7 @@ simd fn key_row(
   }
 }
 
-// Keys row `y` of the frame.
+// Keys some pixels, which start at column `left` of row `y`.
 fn key_row_with_swatches(
   edit row: [Pixel],
   colors: [Pixel],
@@ -336,13 +453,15 @@ fn key_row_with_swatches(
   edit similar: [u8],
   settings: Settings,
   swatches: [Swatch],
+  left: Length,
   y: Length,
 ) {
   require colors.size == row.size, samples.size == row.size
-  require mask.size == row.size, similar.size == row.size, row.size < 1 << 31
+  require mask.size == row.size, similar.size == row.size, left + row.size < 1 << 31
   claim every x in 0..row.size {
     spec behind = Backdrop { color: colors[x], sample: samples[x] }
-    spec keyed = swatching.keyed_at((old row)[x], behind, mask[x] != 0, settings, swatches, x, y)
+    spec keyed =
+      swatching.keyed_at((old row)[x], behind, mask[x] != 0, settings, swatches, left + x, y)
     row[x] == keyed.pixel and similar[x] == mark(keyed)
   }
 
@@ -352,7 +471,8 @@ fn key_row_with_swatches(
     invariant every x in from..row.size { row[x] == (old row)[x] }
     invariant every x in 0..from {
       spec behind = Backdrop { color: colors[x], sample: samples[x] }
-      spec keyed = swatching.keyed_at((old row)[x], behind, mask[x] != 0, settings, swatches, x, y)
+      spec keyed =
+        swatching.keyed_at((old row)[x], behind, mask[x] != 0, settings, swatches, left + x, y)
       row[x] == keyed.pixel and similar[x] == mark(keyed)
     }
 
@@ -361,7 +481,7 @@ fn key_row_with_swatches(
     swatching.find_fits(
       row[from..to],
       colors[from..to],
-      from,
+      left + from,
       y,
       swatches,
       settings.tolerance,
@@ -443,4 +563,20 @@ spec fn Keyer.keyed_at(
   require 0 <= x < @width, 0 <= y < @height
 
   swatching.keyed_at(color, @backdrop_at(x, y), protection != 0, @settings, swatches, x, y)
+}
+
+// The same, in a frame that has a window.
+spec fn Keyer.keyed_in_window(
+  self,
+  color: Pixel,
+  x: Int,
+  y: Int,
+  protection: u8,
+  window: Area,
+  swatches: [Swatch],
+) -> Keyed {
+  require 0 <= x < @width, 0 <= y < @height
+
+  if swatching.covers(window, x, y) { return @keyed_at(color, x, y, protection, swatches) }
+  Keyed { pixel: windowing.cut_off(color, protection != 0), is_too_similar: false }
 }

@@ -1,5 +1,5 @@
 import random { Rng }
-import ./helpers { any_color, everywhere, mint, red_cloth, rgb, rgba, wall }
+import ./helpers { any_color, everywhere, mint, rectangle, red_cloth, rgb, rgba, wall }
 
 // A set whose light falls off to the left and the top, with a seam and a gray floor.
 fn set_color(x: Int, y: Int) -> Pixel {
@@ -380,4 +380,181 @@ test "nine swatches are refused, as is an empty one, and nothing changes" {
 
   expect problems == [problem; 3]
   expect frame == [wall] and similar == [9]
+}
+
+// Keys a frame of 64 by 64 that's all one color. Its marks start as 255, so each 0 was written.
+fn keyed_through(
+  window: Area,
+  color: Pixel,
+  swatches: [Swatch],
+) -> (List<Pixel>, List<u8>, List<Area>) {
+  keyer = keyer_for_square(default_settings())
+  var frame = List.filled(4096, color), similar = List.filled(4096, u8(255))
+  found = keyer.key_frame_in_window(edit frame, 64, [0; 4096], edit similar, window, swatches)
+  (frame, similar, found)
+}
+
+fn is_in(window: Area, x: Int, y: Int) -> Bool {
+  0 <= x - window.left < window.width and 0 <= y - window.top < window.height
+}
+
+// A picture of 64 by 64.
+fn with_window<T: Copy>(window: Area, inside: T, outside: T) -> List<T> {
+  List.filled_by(4096, at => if is_in(window, at % 64, at / 64) { inside } else { outside })
+}
+
+const faded_mint = rgba(170, 170, 170, 193)
+
+test "red cloth is cleared outside a window, and is back in the next frame that has none" {
+  keyer = keyer_for_square(default_settings())
+  var frame = List.filled(4096, red_cloth), similar = [u8(9); 4096]
+  window = rectangle(16, 8, 32, 40)
+  expect keyer.key_frame_in_window(edit frame, 64, [0; 4096], edit similar, window, []) == []
+  expect similar == [0; 4096]
+  for (x, y) in [(16, 8), (47, 47)] { expect frame[y * 64 + x] == red_cloth }
+  for (x, y) in [(15, 8), (16, 7), (48, 47), (47, 48)] {
+    expect frame[y * 64 + x] == pixel.transparent
+  }
+
+  frame.fill(red_cloth)
+  expect keyer.key_frame(edit frame, 64, [0; 4096], edit similar) == []
+  expect frame == List.filled(4096, red_cloth)
+}
+
+test "only what's inside a window is marked, though its area may reach past it" {
+  (window, marked, areas_found) = each(
+    (rectangle(19, 16, 26, 32), 832, List.filled(1, square)),
+    (rectangle(20, 16, 8, 32), 256, List<Area>()),
+  )
+
+  (frame, similar, found) = keyed_through(window, mint, [])
+  expect frame == with_window(window, faded_mint, pixel.transparent)
+  expect similar == with_window(window, u8(255), 0) and similar.count(byte => byte == 255) == marked
+  expect found == areas_found
+}
+
+test "a swatch's own color is cleared outside a window" {
+  (frame, similar, found) = keyed_through(rectangle(0, 0, 32, 64), mint, [sized(64, 64)])
+  expect frame[31] == mint and frame[32] == pixel.transparent
+  expect similar == [0; 4096] and found == []
+}
+
+test "a window is in the whole frame's coordinates, even for a strip with padding" {
+  window = rectangle(19, 16, 26, 32)
+  keyer = keyer_for_square(default_settings())
+  var frame = List.filled(64 * 70, mint), similar = List.filled(4096, u8(255))
+  for (top, bottom) in [(48, 64), (20, 48), (0, 20)] {
+    keyer.key_strip_in_window(
+      i32(top),
+      i32(bottom - top),
+      edit frame[top * 70..bottom * 70],
+      70,
+      List.filled((bottom - top) * 64, u8(0)),
+      edit similar[top * 64..bottom * 64],
+      window,
+      [],
+    )
+  }
+
+  (whole, whole_similar, _) = keyed_through(window, mint, [])
+  expect similar == whole_similar
+  for at, color in frame {
+    expect color == if at % 70 < 64 { whole[at / 70 * 64 + at % 70] } else { mint }
+  }
+}
+
+test "a window that covers the frame changes nothing" {
+  var frame = List.filled(4096, mint), similar = List.filled(4096, u8(9))
+  found = keyer_for_square(default_settings()).key_frame(edit frame, 64, [0; 4096], edit similar)
+  expect keyed_through(rectangle(-8, -8, 2147483647, 2147483647), mint, [])
+    == (frame, similar, found)
+}
+
+test "a window that misses the frame clears all of it" {
+  window = rectangle(each(64, -2147483648), 0, 2147483647, 64)
+  (frame, similar, found) = keyed_through(window, mint, [])
+  expect frame == List.filled(4096, pixel.transparent) and similar == [0; 4096] and found == []
+}
+
+test "a protected pixel stays opaque outside a window" {
+  cloth = each(red_cloth, mint, wall)
+  window = each(rectangle(0, 0, 32, 32), rectangle(30, 30, 4, 4), rectangle(64, 64, 1, 1))
+  keyer = keyer_for_square(default_settings())
+  var frame = with_square(Pixel { ..cloth, alpha: 7 }, wall), similar = [u8(9); 4096]
+  mask = with_square(u8(1), 0)
+  expect keyer.key_frame_in_window(edit frame, 64, mask, edit similar, window, []) == []
+  expect frame == with_square(cloth, pixel.transparent) and similar == [0; 4096]
+}
+
+fn any_rectangle(columns: Int, rows: Int, edit rng: Rng) -> Area {
+  (left, top) = (rng.below(columns + 40) - 40, rng.below(rows + 1) - 1)
+  rectangle(i32(left), i32(top), i32(1 + rng.below(columns)), i32(1 + rng.below(rows)))
+}
+
+test "a window leaves what's inside it as it was, with any swatches, mask and settings" (
+  seed: u32,
+  settings: Settings,
+) {
+  var rng = random.new(seed)
+  wide = block_size + rng.below(block_size)
+  window = any_rectangle(wide, 3, edit rng)
+  swatches = List.filled_by(rng.below(4), _ => {
+    Swatch { color: any_color(edit rng), area: any_rectangle(wide, 3, edit rng) }
+  })
+
+  plate = List.filled_by(3 * wide, _ => if rng.below(2) == 0 { wall } else { rgb(20, 120, 30) })
+  cloth = plate.map(_ => (rng.choice(swatches) else everywhere(mint)).color)
+  seen = with_confetti(cloth, edit rng)
+  mask = plate.map(_ => u8(rng.below(4) / 3))
+  keyer = Keyer.new(plate, i32(wide), 3, i32(wide), settings)
+  var frame = copy seen, similar = List.filled(seen.size, u8(9))
+  _ = keyer.key_frame_in_window(edit frame, i32(wide), mask, edit similar, window, swatches)
+  var plain = copy seen, plain_similar = List.filled(seen.size, u8(9))
+  _ = keyer.key_frame_with_swatches(edit plain, i32(wide), mask, edit plain_similar, swatches)
+
+  for at in 0..frame.size {
+    if is_in(window, at % wide, at / wide) or mask[at] != 0 {
+      expect frame[at] == plain[at] and similar[at] == plain_similar[at]
+    } else {
+      expect frame[at] == pixel.transparent and similar[at] == 0
+    }
+  }
+}
+
+test "an empty window is refused, as is a good one with nine swatches, and nothing changes" {
+  (window, count, problem) = each(
+    (rectangle(0, 0, 0, 64), 0, Problem.empty_window),
+    (rectangle(0, 0, 64, -1), 0, Problem.empty_window),
+    (rectangle(0, 0, -1, 64), 1, Problem.empty_window),
+    (rectangle(0, 0, 64, 0), 1, Problem.empty_window),
+    (rectangle(16, 8, 32, 40), 9, Problem.too_many_swatches),
+  )
+
+  swatches = List.filled(count, sized(1, 1))
+  keyer = keyer_for_square(default_settings())
+  var frame = List.filled(4096, mint), similar = [u8(9); 4096], problems = List<Problem>()
+  _ = keyer.key_frame_in_window(edit frame, 64, [0; 4096], edit similar, window, swatches) catch e {
+    problems.push(e)
+  }
+
+  for rows in [20, 0] {
+    edit strip = frame[..rows * 64]
+    edit marks = similar[..rows * 64]
+    mask = List.filled(rows * 64, u8(0))
+    keyer.key_strip_in_window(
+      0,
+      i32(rows),
+      edit strip,
+      64,
+      mask,
+      edit marks,
+      window,
+      swatches,
+    ) catch e {
+      problems.push(e)
+    }
+  }
+
+  expect problems == [problem; 3]
+  expect frame == List.filled(4096, mint) and similar == [9; 4096]
 }

@@ -19,6 +19,10 @@ pub fn rgba(red: Int, green: Int, blue: Int, alpha: Int) -> Pixel {
 
 pub fn any_color(edit rng: Rng) -> Pixel { rgb(rng.below(256), rng.below(256), rng.below(256)) }
 
+pub fn rectangle(left: i32, top: i32, width: i32, height: i32) -> Area {
+  Area { left, top, width, height }
+}
+
 // A swatch that covers any frame.
 pub fn everywhere(color: Pixel) -> Swatch {
   Swatch { color, area: Area { left: 0, top: 0, width: i32.max_value(), height: i32.max_value() } }
