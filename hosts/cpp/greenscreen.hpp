@@ -27,7 +27,7 @@ inline constexpr int max_swatches = greenscreen_max_swatches;
 // Start from these and change what you need, since `Settings{}` is all zeros.
 inline Settings default_settings() { return greenscreen_default_settings(); }
 
-// A call had the wrong sizes or too many swatches, and changed nothing.
+// A call had the wrong sizes, bad swatches or an empty window, and changed nothing.
 class Refused : public std::invalid_argument {
  public:
   explicit Refused(greenscreen_Problem why) : std::invalid_argument(message(why)), problem(why) {}
@@ -66,6 +66,17 @@ class Keyer {
         {similar.data(), similar.size()}, {swatches.data(), swatches.size()}));
   }
 
+  // The same inside `window`. Outside it nothing is marked, and each pixel is cleared unless it's
+  // protected.
+  std::vector<Area> key_frame_in_window(std::span<Pixel> frame, int stride, std::span<const uint8_t> mask,
+                                        std::span<uint8_t> similar, Area window,
+                                        std::span<const Swatch> swatches = {}) const {
+    check_apart(frame, mask, similar, swatches);
+    return take(greenscreen_Keyer_key_frame_in_window(
+        &owner_->handle, {frame.data(), frame.size()}, stride, {mask.data(), mask.size()},
+        {similar.data(), similar.size()}, &window, {swatches.data(), swatches.size()}));
+  }
+
   // Keys `rows` rows in place, starting at row `top`. Each buffer holds just those rows.
   void key_strip(int top, int rows, std::span<Pixel> strip, int stride,
                  std::span<const uint8_t> mask, std::span<uint8_t> similar) const {
@@ -80,6 +91,17 @@ class Keyer {
     auto done = greenscreen_Keyer_key_strip_with_swatches(
         &owner_->handle, top, rows, {strip.data(), strip.size()}, stride, {mask.data(), mask.size()},
         {similar.data(), similar.size()}, {swatches.data(), swatches.size()});
+    if (done.kind == greenscreen_NothingOrProblem_failed) throw Refused(done.failed);
+  }
+
+  // The same inside `window`, which is in the whole frame's coordinates too.
+  void key_strip_in_window(int top, int rows, std::span<Pixel> strip, int stride,
+                           std::span<const uint8_t> mask, std::span<uint8_t> similar, Area window,
+                           std::span<const Swatch> swatches = {}) const {
+    check_apart(strip, mask, similar, swatches);
+    auto done = greenscreen_Keyer_key_strip_in_window(
+        &owner_->handle, top, rows, {strip.data(), strip.size()}, stride, {mask.data(), mask.size()},
+        {similar.data(), similar.size()}, &window, {swatches.data(), swatches.size()});
     if (done.kind == greenscreen_NothingOrProblem_failed) throw Refused(done.failed);
   }
 

@@ -134,6 +134,31 @@ void test_the_rules_hold_with_swatches(int width, int height, int stride) {
   }
 }
 
+void test_the_rules_hold_in_a_window(int width, int height, int stride, Area window) {
+  Confetti shot(width, height, stride);
+  const std::vector<Swatch> swatches = scattered_swatches(width, height);
+  for (size_t at = 0; at < shot.frame.size(); at += 5) shot.frame[at] = swatches[at % 8].color;
+  Keyer keyer(shot.plate, width, height, stride);
+  std::vector<Pixel> keyed = shot.frame, plain = shot.frame;
+  std::vector<uint8_t> similar(shot.mask.size(), 255), plain_similar(similar);
+  std::vector<Area> areas = keyer.key_frame_in_window(keyed, stride, shot.mask, similar, window, swatches);
+  keyer.key_frame_with_swatches(plain, stride, shot.mask, plain_similar, swatches);
+  EXPECT(areas == keyer.find_areas(similar));
+
+  for (size_t at = 0; at < keyed.size(); at++) {
+    int x = at % stride, y = at / stride, byte = y * width + x;
+    Pixel seen = shot.frame[at], out = keyed[at];
+    if (x >= width) {
+      EXPECT(out == seen);
+    } else if (has(window, x, y)) {
+      EXPECT(out == plain[at] && similar[byte] == plain_similar[byte]);
+    } else {
+      Pixel opaque{seen.red, seen.green, seen.blue, 255};
+      EXPECT(out == (shot.mask[byte] != 0 ? opaque : transparent) && similar[byte] == 0);
+    }
+  }
+}
+
 void test_threads_keying_strips_give_the_whole_frames_bytes() {
   const int width = 1917, height = 1080, stride = 1920, threads = 4, strip_rows = 7;
   Confetti shot(width, height, stride);
@@ -185,6 +210,34 @@ void test_threads_may_each_have_their_own_swatches() {
         EXPECT(frame == whole && similar == whole_similar);
       }
     });
+  }
+}
+
+// The threads share one keyer and one frame, whose window moves each time.
+void test_threads_keying_strips_in_a_window_give_the_whole_frames_bytes() {
+  const int width = 1917, height = 270, stride = 1920, threads = 4, strip_rows = 9;
+  const Confetti shot(width, height, stride);
+  const Keyer keyer(shot.plate, width, height, stride);
+  const std::vector<Swatch> swatches = scattered_swatches(width, height);
+  for (int round = 0; round < 20; round++) {
+    const Area window{round * 131 - 500, round * 17 - 50, 1001, 100};
+    std::vector<Pixel> whole = shot.frame, frame = shot.frame;
+    std::vector<uint8_t> whole_similar(shot.mask.size(), 1), similar(shot.mask.size(), 2);
+    keyer.key_frame_in_window(whole, stride, shot.mask, whole_similar, window, swatches);
+
+    std::vector<std::thread> workers;
+    for (int worker = 0; worker < threads; worker++) {
+      workers.emplace_back([&, worker] {
+        for (int top = worker * strip_rows; top < height; top += threads * strip_rows) {
+          keyer.key_strip_in_window(
+              top, strip_rows, std::span(frame).subspan(top * stride, strip_rows * stride), stride,
+              std::span(shot.mask).subspan(top * width, strip_rows * width),
+              std::span(similar).subspan(top * width, strip_rows * width), window, swatches);
+        }
+      });
+    }
+    for (std::thread &worker : workers) worker.join();
+    EXPECT(frame == whole && similar == whole_similar);
   }
 }
 
@@ -357,6 +410,32 @@ void test_bad_swatches_are_refused() {
   EXPECT(frame == std::vector<Pixel>(6, wall) && similar == std::vector<uint8_t>(6, 9));
 }
 
+void test_a_bad_call_with_a_window_is_refused() {
+  std::vector<Pixel> frame(6, wall);
+  std::vector<uint8_t> mask(6), similar(6, 9);
+  Keyer keyer(frame, 3, 2, 3);
+  auto are_refused = [&](greenscreen_Problem problem, const char *words, Area window, std::vector<Swatch> swatches) {
+    return is_refused(problem, words, [&] { keyer.key_frame_in_window(frame, 3, mask, similar, window, swatches); }) &&
+           is_refused(problem, words, [&] { keyer.key_strip_in_window(0, 2, frame, 3, mask, similar, window, swatches); }) &&
+           is_refused(problem, words, [&] { keyer.key_strip_in_window(0, 0, {}, 3, {}, {}, window, swatches); });
+  };
+  EXPECT(are_refused(greenscreen_Problem_empty_window, "window's width", {0, 0, 0, 2}, {}));
+  EXPECT(are_refused(greenscreen_Problem_empty_window, "window's width", {0, 0, 3, -1}, {}));
+  EXPECT(are_refused(greenscreen_Problem_too_many_swatches, "more than 8", {0, 0, 3, 2}, {9, {mint, {0, 0, 3, 2}}}));
+
+  auto throws = [](auto call) {
+    try {
+      call();
+    } catch (const std::invalid_argument &) {
+      return true;
+    }
+    return false;
+  };
+  EXPECT(throws([&] { keyer.key_frame_in_window(frame, 3, similar, similar, {0, 0, 3, 2}); }));
+  EXPECT(throws([&] { keyer.key_strip_in_window(0, 2, frame, 3, similar, similar, {0, 0, 3, 2}); }));
+  EXPECT(frame == std::vector<Pixel>(6, wall) && similar == std::vector<uint8_t>(6, 9));
+}
+
 // The swatch's own bytes serve as each of the other buffers in turn. Only the mask is never written.
 void test_a_swatch_in_a_written_buffer_throws() {
   Swatch swatch{mint, {0, 0, 1, 1}};
@@ -414,7 +493,14 @@ int main() {
   test_the_rules_hold(3840, 2160, 3840);
   for (int width = 1; width <= 600; width++) test_the_rules_hold_with_swatches(width, 5, width + width % 3);
   test_the_rules_hold_with_swatches(1920, 1080, 1920);
+  for (int width = 1; width <= 600; width++) {
+    test_the_rules_hold_in_a_window(width, 5, width + width % 3, {width % 71 - 5, 1, width * 3 / 4 + 1, 3});
+  }
+  test_the_rules_hold_in_a_window(64, 64, 70, {INT_MIN, INT_MIN, INT_MAX, INT_MAX});
+  test_the_rules_hold_in_a_window(64, 64, 70, {-8, -8, INT_MAX, INT_MAX});
+  test_the_rules_hold_in_a_window(7680, 4320, 7680, {301, 203, 7001, 4001});
   test_threads_keying_strips_give_the_whole_frames_bytes();
+  test_threads_keying_strips_in_a_window_give_the_whole_frames_bytes();
   test_threads_may_each_have_their_own_swatches();
   for (Settings settings : {default_settings(), Settings{0, 0, 0}, Settings{3, 200, 255}}) {
     test_vector_code_agrees_with_scalar_code(settings, {});
@@ -428,6 +514,7 @@ int main() {
   test_copies_of_a_keyer_report_every_area();
   test_wrong_sizes_are_refused();
   test_bad_swatches_are_refused();
+  test_a_bad_call_with_a_window_is_refused();
   test_a_swatch_in_a_written_buffer_throws();
   for (bool is_strip : {false, true}) test_overlapping_buffers_throw(is_strip);
   std::puts("The C++ tests passed.");
