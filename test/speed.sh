@@ -19,12 +19,14 @@ fi
 c++ -std=c++20 -O2 -Wall -Wextra -Werror -I$out hosts/cpp/speed.cpp $out/libgreenscreen.a -pthread \
   -o $out/speed
 
-# Its arguments are a number of swatches, and the most instructions that a pixel may take.
+# Its arguments are a number of swatches, the most instructions that a pixel may take, and the width
+# of a window, if there is one.
 count() {
-  pixels=$(valgrind -q --tool=callgrind --toggle-collect='*Keyer_key_frame_with_swatches' \
-    --callgrind-out-file=$out/counts.txt $out/speed "$1")
+  if [ $# -eq 3 ]; then call=key_frame_in_window; else call=key_frame_with_swatches; fi
+  pixels=$(valgrind -q --tool=callgrind --toggle-collect="*Keyer_$call" \
+    --callgrind-out-file=$out/counts.txt $out/speed "$1" ${3:-})
   per_pixel=$(($(sed -n 's/^totals: //p' $out/counts.txt) / pixels))
-  echo "With $1 swatches, a frame took $per_pixel instructions a pixel, and may take $2."
+  echo "With $1 swatches${3:+ and a window $3 wide}, a frame took $per_pixel instructions a pixel, and may take $2."
   test "$per_pixel" -gt 0  # A 0 means that the call wasn't found.
   test "$per_pixel" -le "$2"
 }
@@ -34,3 +36,9 @@ count 0 24
 
 # This takes about 27, which is 9 ms for 1080p. At 60 frames a second, a frame has 16.7 ms.
 count 2 36
+
+# A window has the same budget. This one cuts off a pixel at each side, so its rows end between vectors.
+count 2 36 1918
+
+# Nearly all of this frame is cleared, which takes about 3.
+count 2 5 1

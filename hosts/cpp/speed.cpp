@@ -1,5 +1,5 @@
 // Keys one frame, for test/speed.sh to count the instructions. It prints how many pixels that was.
-// Its argument is how many of its two swatches to use.
+// Its arguments are how many of its two swatches to use, and the width of a window, if there is one.
 #include <cstdio>
 #include <cstdlib>
 #include <vector>
@@ -9,7 +9,7 @@
 using greenscreen::Pixel;
 
 int main(int argc, char **argv) {
-  if (argc != 2) return 2;
+  if (argc != 2 && argc != 3) return 2;
   const int width = 1920, height = 120;
   const Pixel wall{40, 180, 60, 255}, white{228, 228, 228, 255}, green{30, 140, 70, 255};
 
@@ -29,6 +29,10 @@ int main(int argc, char **argv) {
   std::vector<greenscreen::Swatch> swatches{{white, {477, 0, width / 4, height}},
                                             {{200, 40, 60, 255}, {963, 0, width / 4, height}}};
   swatches.resize(std::atoi(argv[1]));
-  keyer.key_frame_with_swatches(frame, width, mask, similar, swatches);
+  if (argc == 3) {
+    keyer.key_frame_in_window(frame, width, mask, similar, {1, 0, std::atoi(argv[2]), height}, swatches);
+  } else {
+    keyer.key_frame_with_swatches(frame, width, mask, similar, swatches);
+  }
   std::printf("%zu\n", frame.size());
 }
