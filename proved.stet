@@ -391,6 +391,114 @@ pub fn keyed_both_ways_with_swatches(
   (Output { frame, similar }, Output { frame: strip, similar: strip_similar })
 }
 
+// Rules 1, 14 and 15: a frame that's keyed in a window, and the same frame keyed with none.
+pub fn keyed_in_window_and_without(
+  keyer: Keyer,
+  seen: [Pixel],
+  stride: i32,
+  mask: [u8],
+  stale: [u8],
+  window: Area,
+  swatches: [Swatch],
+) -> (Output, Output) {
+  claim succeeds
+    == (keyer.width <= stride
+      and (keyer.height - 1) * stride + keyer.width <= seen.size <= keyer.height * stride
+      and mask.size == keyer.height * keyer.width
+      and stale.size == mask.size
+      and are_allowed(swatches)
+      and window.width >= 1
+      and window.height >= 1)
+
+  claim if succeeds {
+    every y in 0..keyer.height {
+      every x in 0..keyer.width {
+        spec at = y * stride + x
+        spec byte = y * keyer.width + x
+
+        if 0 <= x - window.left < window.width and 0 <= y - window.top < window.height {
+          result.0.frame[at] == result.1.frame[at]
+            and result.0.similar[byte] == result.1.similar[byte]
+        } else {
+          result.0.similar[byte] == 0
+            and (mask[byte] != 0
+              or result.0.frame[at] == Pixel { red: 0, green: 0, blue: 0, alpha: 0 })
+        }
+      }
+    }
+  }
+
+  // No window, however badly it's placed, takes a protected product off the air.
+  claim if succeeds {
+    every y in 0..keyer.height {
+      every x in 0..keyer.width {
+        if mask[y * keyer.width + x] != 0 {
+          result.0.frame[y * stride + x] == Pixel { ..seen[y * stride + x], alpha: 255 }
+        }
+      }
+    }
+  }
+
+  var frame = copy seen, similar = copy stale
+  _ = keyer.key_frame_in_window(edit frame, stride, mask, edit similar, window, swatches)
+  var plain = copy seen, plain_similar = copy stale
+  _ = keyer.key_frame_with_swatches(edit plain, stride, mask, edit plain_similar, swatches)
+  (Output { frame, similar }, Output { frame: plain, similar: plain_similar })
+}
+
+// Rule 4: with any window, any strip gets the bytes that its rows get in the whole frame.
+pub fn keyed_both_ways_in_window(
+  keyer: Keyer,
+  seen: [Pixel],
+  stride: i32,
+  mask: [u8],
+  stale: [u8],
+  top: i32,
+  rows: i32,
+  window: Area,
+  swatches: [Swatch],
+) -> (Output, Output) {
+  require 0 <= top, 1 <= rows, top + rows <= keyer.height, keyer.width <= stride
+  require (keyer.height - 1) * stride + keyer.width <= seen.size <= keyer.height * stride
+  require mask.size == keyer.height * keyer.width, stale.size == mask.size
+  proved require are_allowed(swatches) and window.width >= 1 and window.height >= 1
+  claim succeeds
+    and result.0.frame.size == seen.size
+    and result.1.similar.size == rows * keyer.width
+
+  claim if succeeds {
+    spec whole = result.0
+    spec strip = result.1
+    every y in 0..rows {
+      every x in 0..keyer.width {
+        strip.frame[y * stride + x] == whole.frame[(top + y) * stride + x]
+          and strip.similar[y * keyer.width + x] == whole.similar[(top + y) * keyer.width + x]
+      }
+    }
+  }
+
+  var frame = copy seen, similar = copy stale
+  _ = keyer.key_frame_in_window(edit frame, stride, mask, edit similar, window, swatches)
+
+  first_pixel = Int(top) * stride
+  first_byte = top * keyer.width
+  bytes = rows * keyer.width
+  var strip = copy seen[first_pixel..first_pixel + Int(rows - 1) * stride + keyer.width]
+  var strip_similar = List.filled(bytes, u8(0))
+  keyer.key_strip_in_window(
+    top,
+    rows,
+    edit strip,
+    stride,
+    mask[first_byte..first_byte + bytes],
+    edit strip_similar,
+    window,
+    swatches,
+  )
+
+  (Output { frame, similar }, Output { frame: strip, similar: strip_similar })
+}
+
 // Rule 8: wherever a patch of 12 by 12 pixels is marked, the report has an area on it.
 pub proof fn a_patch_is_reported(
   found: [Area],
