@@ -72,6 +72,7 @@ get no area:
 - A product within the tolerance of the backdrop, which vanishes unless it's protected.
 - Glass in front of a gray floor or a very dark part of the wall, which comes out solid. Light the wall
   so that its green is everywhere at least 24 levels above its red and blue.
+- Anything that a window cuts off.
 
 ## Swatches
 
@@ -125,12 +126,34 @@ frame, on the same core when it's otherwise idle:
 At 60 frames a second, a frame has 16.7 ms. Once the rectangles add up to a whole frame, or the machine
 is busy, key it in strips on several threads.
 
+## A window
+
+A window says which part of the frame is wanted. It keeps a microphone or the next rail of clothes off
+the air, and out of the report.
+
+```cpp
+greenscreen::Area window{.left = 160, .top = 60, .width = 1600, .height = 1020};
+areas = keyer.key_frame_in_window(frame, stride, mask, similar, window);  // Swatches may follow it.
+```
+
+- Inside it, nothing changes. Outside it, each unprotected pixel is cleared to (0, 0, 0, 0), whatever
+  its color. The edge is hard.
+- **What it cuts off isn't marked or reported,** even if that's part of a product. An area is made of
+  whole tiles, so one may still reach a little past the window.
+- **A protected pixel stays opaque, even outside it.** To cut that off too, zero the mask there.
+- `key_strip_in_window` takes one too. It's always in the whole frame's coordinates, may lie partly or
+  wholly outside the frame, and may change with every frame. A width or height under 1 throws
+  `greenscreen::Refused`.
+- It adds up to about 1 ms to a 1080p frame with two quarter-frame swatches. A small one saves time,
+  since clearing a whole frame takes only about 1 ms.
+
 ## What's proved
 
 The model has two colors for each place: the empty set's own pixel, and the mean around it. A pixel
 *matches* if it's within the tolerance of either, and *stands out* if it's 8 levels or more beyond the
 tolerance of both. What's subtracted from a pixel is a share of the mean. A color's *tint* is how far
-its green is above both its red and its blue.
+its green is above both its red and its blue. What's said here of a pixel is for a call with no window,
+and so also for the inside of one.
 
 **Each pixel, with no swatches,** for every frame, mask and setting (proved.stet, pixel.stet and the
 exports' claims):
@@ -188,6 +211,13 @@ or spill on colored cloth.
 - On a backdrop with less tint than 24, a pixel that stands out stays opaque.
 - Any strip gets the same bytes as its rows do in the whole frame, with the swatches in any order.
 
+**With any window,** and any swatches (proved.stet):
+
+- A pixel inside it gets exactly the bytes and mark that it gets with no window.
+- No pixel outside it is marked, and an unprotected one becomes (0, 0, 0, 0).
+- A protected pixel is fully opaque, with exactly its original color, inside it or outside.
+- Any strip gets the same bytes as its rows do in the whole frame.
+
 **The model** (the claims on `Keyer.new`, and proved.stet):
 
 - The mean at each place is of the empty set's 5 by 5 pixels around it, rounded, and leaves out those
@@ -195,7 +225,7 @@ or spill on colored cloth.
 - An unprotected pixel that's within the tolerance of the empty set's pixel at its place vanishes,
   whatever creases or texture the wall has. So keying the picture of the empty set leaves nothing.
 
-**The report** (`is_report` in areas.stet, which `find_areas` and both calls that key a frame claim):
+**The report** (`is_report` in areas.stet, which `find_areas` and each call that keys a frame claim):
 
 - Each tile that counts lies within an area. So a marked patch of 12 by 12 always has an area on it,
   and so does one of 31 by 31 that marked stripes run across, with at most 3 rows between them.
@@ -204,8 +234,8 @@ or spill on colored cloth.
 
 **The calls:**
 
-- A call is refused exactly when its sizes don't fit, or it has over 8 swatches or one with a width or
-  height under 1. It then changes nothing. Padding is left alone.
+- A call is refused exactly when its sizes don't fit, or it has over 8 swatches, or a swatch or a
+  window has a width or height under 1. It then changes nothing. Padding is left alone.
 - Every call ends without a panic, and keying a strip never allocates. Running out of memory in another
   call does abort the process.
 
@@ -220,10 +250,10 @@ or spill on colored cloth.
 - How much noise the model's mean removes, and which problem a refusal names.
 - The C++ header, the compiled vector code and keying from several threads, by test/hosts.sh. The
   proofs are about the Stet source, and stop at the C interface.
-- That keying keeps its vector code, with no swatches and with two, by test/speed.sh. It reads the
-  compiler's notes, and counts the instructions that a frame takes, so a busy machine makes no
-  difference. The count needs valgrind and AVX2, and without them the script says that it was skipped.
-  The times above were measured by hand.
+- That keying keeps its vector code, with no swatches, with two, and with two in a window, by
+  test/speed.sh. It reads the compiler's notes, and counts the instructions that a frame takes, so a busy
+  machine makes no difference. The count needs valgrind and AVX2, and without them the script says that
+  it was skipped. The times above were measured by hand.
 
 All the tests use drawn pictures, and none uses real footage.
 
@@ -231,5 +261,6 @@ All the tests use drawn pictures, and none uses real footage.
 
 Besides the sizes, each call checks that the frame and the two masks don't overlap, and that the
 swatches aren't in the frame or in `similar`. Otherwise the C++ header throws `std::invalid_argument`,
-and a direct call from C aborts the process. Nothing can check that a buffer is really as long as its
-caller says.
+and a direct call from C aborts the process. C passes a window by its address, so the same goes for
+that, while the C++ header copies it. Nothing can check that a buffer is really as long as its caller
+says.
