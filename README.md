@@ -149,11 +149,16 @@ areas = keyer.key_frame_in_window(frame, stride, mask, similar, window);  // Swa
 
 ## What's proved
 
-The model has two colors for each place: the empty set's own pixel, and the mean around it. A pixel
-*matches* if it's within the tolerance of either, and *stands out* if it's 8 levels or more beyond the
-tolerance of both. What's subtracted from a pixel is a share of the mean. A color's *tint* is how far
-its green is above both its red and its blue. What's said here of a pixel is for a call with no window,
-and so also for the inside of one.
+The model has two colors for each place: the empty set's own pixel, and the mean around it. Below:
+
+- The *backdrop* is that mean, right behind the pixel. A *share* is a part of it, in 255ths.
+- A pixel *matches* if every channel is within the tolerance of one of the two colors. It *stands out*
+  if, for each of the two, some channel is 8 levels or more beyond the tolerance.
+- A color's *tint* is how far its green is above both its red and its blue.
+- A keyed pixel's *color* is its premultiplied bytes.
+- *Marked* means marked in `similar`. Thin or scattered marks may get no area in the report.
+
+With a window, the rules about a pixel hold inside it. The outside has its own rules, further down.
 
 **Each pixel, with no swatches,** for every frame, mask and setting (proved.stet, pixel.stet and the
 exports' claims):
@@ -166,19 +171,20 @@ exports' claims):
 - No pixel's green goes up, and no unprotected pixel is left with a tint.
 - A pixel that stands out and has no tint stays opaque and keeps its color. It isn't marked, unless
   `similar_share` is 0.
-- An unprotected pixel that doesn't match, and loses `similar_share` of its opacity or more, is marked.
+- An unprotected pixel that doesn't match is marked if its alpha is at most 255 minus `similar_share`.
 - With the defaults, every pixel that comes out partly see-through is marked.
 - Any strip gets the same bytes as its rows do in the whole frame, in both the frame and `similar`.
 
 **What that does to an unprotected product,** with no swatches (optics.stet):
 
-- Take a gray or white product or glass that stands out from a backdrop with a tint of 24 or more.
-  Its own color comes back to within a margin of 255 / tint levels, rounded up, which is 3 on a wall
-  of (40, 180, 60) and 11 at worst. So does its opacity, if it has no highlight and lets through at
-  least twice `spill_share` plus the margin.
-- Spill on it leaves it opaque up to `spill_share` less the margin, and unmarked below
-  `similar_share` less the margin. With the defaults, a twelfth of the wall's light leaves it opaque
-  and unmarked. With a `similar_share` of 85 instead, a quarter is never marked.
+- Gray or white cloth or glass gets its own color back, to within a *margin*, if it stands out from a
+  backdrop with a tint of 24 or more. The margin is 255 divided by that tint, rounded up. That's 3 levels
+  on a wall of (40, 180, 60), and 11 at worst.
+- Such glass gets its true opacity too, to within the margin, if it has no highlight and lets through a
+  share of at least twice `spill_share` plus the margin.
+- Spill on such cloth leaves it opaque up to a share of `spill_share` less the margin, and unmarked below
+  `similar_share` less the margin. With the defaults, a twelfth of the backdrop leaves it opaque and
+  unmarked. With a `similar_share` of 85 instead, a quarter is never marked.
 - With the defaults, a pixel of any color that doesn't match and isn't marked stays fully opaque. It
   loses at most an eighth of the backdrop's color, to within a level, and 32 more levels of green.
   With a `similar_share` of 85 instead, it stays over two thirds opaque, and loses at most a third of
@@ -188,28 +194,32 @@ exports' claims):
 - Raising `spill_share` can only make a pixel more opaque, and raising `similar_share` can only take
   its mark away. Neither changes its premultiplied color.
 
-The claims about gray suppose that light adds up in the frame's levels, with no noise and no channel
-clipped at 255, and that the mean is the backdrop's true color. They say nothing about colored glass,
-or spill on colored cloth.
+The first three are proved only for an ideal picture. The product's red, green and blue are equal, and
+the light added to it is exactly a share of the backdrop, with no noise and no channel clipped at 255.
+So they don't cover colored glass or cloth, and noise can still make pinholes in white cloth. Also, the
+same spill is a larger share of a dim backdrop, so it can make cloth see-through there.
 
 **Each pixel, with any swatches** (proved.stet, swatch_rules.stet, swatches.stet and mixes.stet):
 
-- A protected pixel, and one that doesn't stand out, gets the bytes and mark that it gets with no
-  swatches. So does one that's over 2 levels beyond the tolerance of every mix, of each swatch that
-  covers it and isn't ignored there.
+- Swatches make no difference to a pixel that's protected or doesn't stand out. Nor do they to one that's
+  farther than the tolerance plus 2 levels from all of their mixes. Only the swatches that cover the
+  pixel, and aren't ignored there, count.
 - A pixel of exactly a swatch's color, in its rectangle, stays opaque and keeps that color, whatever
   other swatches there are, unless it doesn't stand out or the swatch is ignored. It isn't marked,
   unless `similar_share` is 0.
 - Of the swatches that a pixel is found to fit, the one with the least share wins, and then the one with
-  the most tint. The pixel gets exactly the color, opacity and mark that `has_lost` in pixel.stet gives
-  for those two. Some mix with that share is within the tolerance of it, plus 2 levels. That it's the
-  nearest mix is only tested.
-- No channel goes up, nor does the tint, and no channel is above the alpha.
-- An unprotected pixel that doesn't match, and loses `similar_share` of its opacity or more, is marked.
-  With the defaults, every pixel that comes out partly see-through is marked, and one that doesn't match
-  and isn't marked loses no more color than the limit above.
+  the most tint. The pixel loses that share, and then any tint beyond that swatch's, exactly as
+  `has_lost` in pixel.stet says. It's within the tolerance plus 2 levels of some mix with that share.
+- No color channel goes up, nor does the tint, and no channel is above the alpha.
+- An unprotected pixel that doesn't match is marked if its alpha is at most 255 minus `similar_share`.
+- With the defaults, every pixel that comes out partly see-through is marked. One that doesn't match and
+  isn't marked loses at most an eighth of the backdrop's color, to within a level, and 32 more levels of
+  green.
 - On a backdrop with less tint than 24, a pixel that stands out stays opaque.
 - Any strip gets the same bytes as its rows do in the whole frame, with the swatches in any order.
+
+Only a swatch's exact color is proved to fit it. That its folds, soft edges and spill fit too, and get
+the right share, is only tested.
 
 **With any window,** and any swatches (proved.stet):
 
@@ -228,9 +238,10 @@ or spill on colored cloth.
 **The report** (`is_report` in areas.stet, which `find_areas` and each call that keys a frame claim):
 
 - Each tile that counts lies within an area. So a marked patch of 12 by 12 always has an area on it,
-  and so does one of 31 by 31 that marked stripes run across, with at most 3 rows between them.
+  and so does a patch of 31 by 31 with marked horizontal stripes that are at most 3 rows apart. The area
+  may not cover all of the patch.
 - Each area lies inside the frame and is made of whole tiles, with one that counts in each of its
-  rows and columns. So it has no margin, and a frame in which no tile counts has no areas.
+  rows and columns. So a frame in which no tile counts has no areas.
 
 **The calls:**
 
@@ -242,6 +253,7 @@ or spill on colored cloth.
 ## What's only tested
 
 - That tiles which touch make one area, that each group has just one, and the order of the areas.
+- That a patch of vertical or diagonal stripes has tiles that count.
 - That one band of marks, 4 pixels wide and straight across or down, gets no area, away from tiles
   that are cut short.
 - That folds, soft edges and spill are found to fit their swatch, with the nearest mix's share. They're
