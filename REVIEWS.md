@@ -62,3 +62,60 @@ with the defaults and no swatch, unless it says otherwise.
 
 The limits that earlier tickets accepted are as README.md says: colored glass, a very dark wall, very
 pale green cloth, pinstripes and a narrow strap.
+
+## 2027-01-07, a second review, at 7eb7628
+
+**No bug found.**
+
+### What I tried
+I looked where the first review didn't, again against the release build and with no real footage.
+
+- All 16.7 million colors against an exact model, for each of 200 pairs of a backdrop and a swatch. Most
+  swatches were the greenest allowed, which is hardest on the floats. Others were black, white or on a
+  gray floor. Every pixel and mark agreed, apart from the rounding that the swatches' ticket allows.
+- The code for processors without AVX2, forced on this one, and a host that changes the rounding mode.
+  Each gave the same bytes and areas on 3,000 random frames.
+- Other hosts: plain C, `-O0`, `-ffast-math`, `-flto`, `-static`, sanitizers, valgrind, keying before
+  `main`, and two plugins that were loaded, used on threads and unloaded 300 times. All worked.
+- A million small frames, among new keyers and refused calls. The heap didn't grow. A stride of
+  2,147,483,647 worked too.
+- Frames that are hard on the report (all marked, 8,160 areas, blocks that just miss), thin swatches and
+  unaligned buffers. At 1080p the median for each was under 10 ms.
+- What a real camera and studio do: gamma, 4:2:2 and 4:2:0 color, light that drifts, a camera that's
+  nudged, something left in the picture of the empty set, and a frame that's keyed twice.
+
+### More gaps, for the owner to decide
+These follow from the rules as they're written too, and the first nine still stand. The wall and the
+defaults are as above.
+
+**With no mark and no area:**
+
+10. **Keying a pixel twice turns the wall solid black.** The alpha is ignored on the way in, so a cleared
+    (0, 0, 0, 0) becomes (0, 0, 0, 255). Mint goes from (170, 170, 170, 193), marked, to
+    (170, 170, 170, 255), and its area is gone. A studio would meet this if it keyed a held frame's buffer
+    again, or if its strips overlapped. README.md doesn't warn of it.
+11. **A gray floor goes on air once its light changes enough.** On an empty set of (120, 120, 120), a floor
+    that's a tenth darker is reported. But at (102, 102, 102) or (138, 138, 138) it's solid, like any gray
+    product. So is the band of floor that moves up over the wall when the camera is nudged.
+12. **Dark green and teal cloth change color.** README.md warns only of pale cloth, but what matters is a
+    tint of 15 or less. Bottle green of (20, 45, 30) becomes (15, 23, 23, 255), which is nearly black, and
+    (0, 150, 136) becomes (0, 129, 129, 255). A swatch mends both.
+13. **A swatch recolors other cloth that stays solid.** With a skin swatch of (224, 172, 140), khaki of
+    (120, 110, 80) becomes brown, (115, 89, 73, 255). With no swatch it keeps its color. Unlike in gap 7,
+    the operator isn't told.
+14. **With 4:2:2 video, a swatch leaves part of the ring.** On a disc of (30, 40, 200) with its swatch and
+    an edge 2 pixels wide, 96 of the 427 edge pixels that should be clearly see-through were solid. With
+    full color none were. Red had 20 of 218 on an edge 1 pixel wide. Neither had any at 4 pixels.
+15. **Gamma makes sheer white cloth too solid.** With the light mixed first and then encoded as BT.709, a
+    white veil that lets a fifth through is seen as (205, 219, 206), and comes out opaque. Dark cloth errs
+    the other way, though it's reported: (20, 20, 20) with a twelfth of spill gets an alpha of 205.
+
+**Others:**
+
+16. **Green squares that cover a quarter of a cloth can get no area,** like the dots in gap 4. Squares of
+    3 pixels, 3 apart, never got one. Squares of 8, 8 apart, got none at 104 of their 256 offsets.
+17. **Without AVX2, two swatches can miss 60 frames a second.** With two quarter swatches and a window, the
+    median for 1080p was 12 to 17 ms over five runs, against under 9 with AVX2. NOTES.md's rule 10 names no
+    processor.
+18. **Using a C++ Keyer after `std::move` crashes the studio's program,** with a segmentation fault. That's
+    the caller's mistake, but the header throws for the others that it can see.
