@@ -4,6 +4,7 @@
 #include <cstdio>
 #include <cstdlib>
 #include <cstring>
+#include <optional>
 #include <random>
 #include <thread>
 #include <utility>
@@ -22,7 +23,7 @@ static bool operator==(Area a, Area b) { return std::memcmp(&a, &b, sizeof a) ==
 
 namespace {
 
-constexpr Pixel wall{40, 180, 60, 255};
+constexpr Pixel wall{40, 180, 60, 255}, gray_floor{120, 120, 120, 255};
 constexpr Pixel transparent{0, 0, 0, 0};
 constexpr Pixel mint{180, 215, 185, 255}, red{200, 40, 60, 255};
 
@@ -436,6 +437,65 @@ void test_a_bad_call_with_a_window_is_refused() {
   EXPECT(frame == std::vector<Pixel>(6, wall) && similar == std::vector<uint8_t>(6, 9));
 }
 
+Keyer keyer_of_32_by_32(Pixel set) { return Keyer(std::vector<Pixel>(32 * 32, set), 32, 32, 32); }
+
+// Makes every call on a keyer of 32 by 32, whose set has to be the wall.
+void expect_every_call_to_work(const Keyer &keyer) {
+  const Pixel faded{170, 170, 170, 193};
+  const Area whole{0, 0, 32, 32}, top_half{0, 0, 32, 16};
+  const std::vector<Swatch> swatches{{mint, whole}};
+  const std::vector<uint8_t> mask(32 * 32);
+  std::vector<Pixel> frame(mask.size(), mint);
+  std::vector<uint8_t> similar(mask.size(), 9);
+
+  // Checks the colors of the frame's two halves, and fills it with mint for the next call.
+  auto became = [&](Pixel upper, Pixel lower) {
+    for (size_t at = 0; at < frame.size(); at++) {
+      Pixel expected = at < frame.size() / 2 ? upper : lower;
+      if (std::exchange(frame[at], mint) != expected) return false;
+      if (std::exchange(similar[at], 9) != (expected == faded ? 255 : 0)) return false;
+    }
+    return true;
+  };
+  EXPECT(keyer.key_frame(frame, 32, mask, similar) == std::vector{whole} && became(faded, faded));
+  EXPECT(keyer.key_frame_with_swatches(frame, 32, mask, similar, swatches).empty() && became(mint, mint));
+  EXPECT(keyer.key_frame_in_window(frame, 32, mask, similar, top_half) == std::vector{top_half} &&
+         became(faded, transparent));
+
+  keyer.key_strip(0, 32, frame, 32, mask, similar);
+  EXPECT(keyer.find_areas(similar) == std::vector{whole} && became(faded, faded));
+  keyer.key_strip_with_swatches(0, 32, frame, 32, mask, similar, swatches);
+  EXPECT(became(mint, mint));
+  keyer.key_strip_in_window(0, 32, frame, 32, mask, similar, top_half, swatches);
+  EXPECT(became(mint, transparent));
+
+  EXPECT(is_refused(greenscreen_Problem_short_stride, "stride is less",
+                    [&] { keyer.key_frame(frame, 31, mask, similar); }));
+  EXPECT(is_refused(greenscreen_Problem_strip_outside_frame, "strip's rows",
+                    [&] { keyer.key_strip(1, 32, frame, 32, mask, similar); }));
+  EXPECT(is_refused(greenscreen_Problem_wrong_similar_size, "similar pixels", [&] { keyer.find_areas({}); }));
+}
+
+void test_a_keyer_works_after_it_is_moved() {
+  Keyer a = keyer_of_32_by_32(wall);
+  std::optional<Keyer> b(std::move(a));
+  expect_every_call_to_work(*b);
+  expect_every_call_to_work(a);
+
+  std::optional<Keyer> c(keyer_of_32_by_32(gray_floor));
+  *c = std::move(a);
+  b.reset();
+  expect_every_call_to_work(*c);
+  expect_every_call_to_work(a);
+
+  c.reset();
+  expect_every_call_to_work(a);
+
+  Keyer &also_a = a;  // Compilers warn of `a = std::move(a)`.
+  a = std::move(also_a);
+  expect_every_call_to_work(a);
+}
+
 // The swatch's own bytes serve as each of the other buffers in turn. Only the mask is never written.
 void test_a_swatch_in_a_written_buffer_throws() {
   Swatch swatch{mint, {0, 0, 1, 1}};
@@ -515,6 +575,7 @@ int main() {
   test_wrong_sizes_are_refused();
   test_bad_swatches_are_refused();
   test_a_bad_call_with_a_window_is_refused();
+  test_a_keyer_works_after_it_is_moved();
   test_a_swatch_in_a_written_buffer_throws();
   for (bool is_strip : {false, true}) test_overlapping_buffers_throw(is_strip);
   std::puts("The C++ tests passed.");
