@@ -33,6 +33,8 @@
 13. The order of the swatches never matters.
 14. A pixel inside a window gets exactly the bytes and mark that it gets with no window.
 15. No pixel outside a window is marked. An unprotected one becomes (0, 0, 0, 0), whatever its color.
+16. No way of copying, moving, assigning or swapping C++ keyers leaves one that crashes when it's used.
+    One that was moved from works as a copy does. The model is shared, and freed once no keyer has it.
 
 Every rule holds with any swatches, apart from where 5 and 9 say otherwise. With a window, 5, 6, 9 and
 11 hold only inside it, and the rest hold everywhere.

@@ -4,12 +4,15 @@ set -eu
 
 stet build --lib c greenscreen.stet -o dist/c
 
+# Its arguments are a program's name, and an object to link with it, if there is one.
 compile() {
-  c++ -std=c++20 -O2 -Wall -Wextra -Werror -Idist/c "hosts/cpp/$1.cpp" dist/c/libgreenscreen.a \
+  c++ -std=c++20 -O2 -Wall -Wextra -Werror -Idist/c "hosts/cpp/$1.cpp" ${2:-} dist/c/libgreenscreen.a \
     -pthread -o "dist/$1"
 }
 
-compile tests
+# This lets the tests give the library an allocator, which counts its blocks.
+cc -O2 -c dist/c/greenscreen_rt.c -o dist/greenscreen_rt.o
+compile tests dist/greenscreen_rt.o
 dist/tests
 
 compile studio

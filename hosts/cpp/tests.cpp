@@ -1,11 +1,13 @@
 // Tests the optimized library from C++, where the vector code and real threads run.
 #include <algorithm>
+#include <atomic>
 #include <climits>
 #include <cstdio>
 #include <cstdlib>
 #include <cstring>
 #include <optional>
 #include <random>
+#include <set>
 #include <thread>
 #include <utility>
 #include <vector>
@@ -26,6 +28,16 @@ namespace {
 constexpr Pixel wall{40, 180, 60, 255}, gray_floor{120, 120, 120, 255};
 constexpr Pixel transparent{0, 0, 0, 0};
 constexpr Pixel mint{180, 215, 185, 255}, red{200, 40, 60, 255};
+
+// How many blocks of memory the library holds.
+std::atomic<int> blocks_held;
+
+constexpr greenscreen_Allocator counting_allocator{
+    .allocate = [](size_t size) { blocks_held++; return std::malloc(size); },
+    .allocate_zeros = [](size_t size) { blocks_held++; return std::calloc(size, 1); },
+    .resize = [](void *block, size_t size) { return std::realloc(block, size); },
+    .release = [](void *block) { blocks_held--; std::free(block); },
+};
 
 int distance(Pixel a, Pixel b) {
   return std::max({std::abs(a.red - b.red), std::abs(a.green - b.green), std::abs(a.blue - b.blue)});
@@ -496,6 +508,60 @@ void test_a_keyer_works_after_it_is_moved() {
   expect_every_call_to_work(a);
 }
 
+// Each way to copy, move, assign, swap or drop an item. `from` and `to` may be the same.
+constexpr int ways_to_pass_around = 9;
+
+template <typename Item>
+void pass_around(std::vector<Item> &items, int way, int from, int to) {
+  switch (way) {
+    case 0: items.push_back(Item(items[from])); break;
+    case 1: items.push_back(Item(std::move(items[from]))); break;
+    case 2: items[to] = items[from]; break;
+    case 3: items[to] = std::move(items[from]); break;
+    case 4: std::ranges::swap(items[to], items[from]); break;
+    case 5: items.insert(items.begin() + to, Item(std::move(items[from]))); break;
+    case 6: [](Item) {}(std::move(items[from])); break;  // The new one is gone at once.
+    case 7: items.erase(items.begin() + from); break;
+    case 8: items.erase(items.begin() + from, items.end()); break;
+  }
+}
+
+// Keyers have to be passed around just as the colors of their sets are, which a move leaves alone.
+void test_keyers_may_be_passed_around_in_any_way(unsigned seed) {
+  std::mt19937 rng(seed);
+  Settings exact = default_settings();
+  exact.tolerance = 0;
+  auto keyer_for = [&](Pixel set) { return Keyer({&set, 1}, 1, 1, 1, exact); };
+  std::vector<Pixel> sets{wall};
+  std::vector<Keyer> keyers{keyer_for(wall)};
+  const int blocks_per_model = blocks_held;
+  EXPECT(blocks_per_model > 0);
+
+  for (uint8_t step = 0; step < 100; step++) {
+    if (sets.empty() || rng() % 4 == 0) {
+      sets.push_back({step, step, step, 255});
+      keyers.push_back(keyer_for(sets.back()));
+    } else {
+      int way = rng() % ways_to_pass_around, from = rng() % sets.size(), to = rng() % sets.size();
+      pass_around(sets, way, from, to);
+      pass_around(keyers, way, from, to);
+    }
+
+    // With no tolerance, only a keyer's own set vanishes.
+    std::set<int> models;
+    for (size_t at = 0; at < sets.size(); at++) {
+      Pixel seen = sets[at];
+      uint8_t mask = 0, similar = 9;
+      keyers[at].key_frame({&seen, 1}, 1, {&mask, 1}, {&similar, 1});
+      EXPECT(seen == transparent && similar == 0);
+      models.insert(sets[at].green);
+    }
+
+    // Each model is held once, and only while some keyer has it.
+    EXPECT(blocks_held == int(models.size()) * blocks_per_model);
+  }
+}
+
 // The swatch's own bytes serve as each of the other buffers in turn. Only the mask is never written.
 void test_a_swatch_in_a_written_buffer_throws() {
   Swatch swatch{mint, {0, 0, 1, 1}};
@@ -549,6 +615,7 @@ void test_overlapping_buffers_throw(bool is_strip) {
 }  // namespace
 
 int main() {
+  greenscreen_use_allocator(&counting_allocator);
   for (int width = 1; width <= 70; width++) test_the_rules_hold(width, 5, width + width % 3);
   test_the_rules_hold(3840, 2160, 3840);
   for (int width = 1; width <= 600; width++) test_the_rules_hold_with_swatches(width, 5, width + width % 3);
@@ -575,8 +642,10 @@ int main() {
   test_wrong_sizes_are_refused();
   test_bad_swatches_are_refused();
   test_a_bad_call_with_a_window_is_refused();
+  for (unsigned seed = 0; seed < 1000; seed++) test_keyers_may_be_passed_around_in_any_way(seed);
   test_a_keyer_works_after_it_is_moved();
   test_a_swatch_in_a_written_buffer_throws();
   for (bool is_strip : {false, true}) test_overlapping_buffers_throw(is_strip);
+  EXPECT(blocks_held == 0);  // None of the tests leaked.
   std::puts("The C++ tests passed.");
 }
