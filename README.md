@@ -43,6 +43,8 @@ int main() {
   in `similar`, or is in any block of 3 by 3 tiles that are each at least a quarter marked, as on a
   striped shirt. A tile that the frame's edge cuts short is measured by the pixels that it has, and a
   block needs all nine tiles in the frame. Counted tiles that touch make one area.
+- Copies of a Keyer share its model, which is freed with the last of them. Moving one just copies it, so
+  the old one goes on working, and keeps the model until it's destroyed or assigned to.
 - A call with the wrong sizes throws `greenscreen::Refused`, and changes nothing.
 - To tune it, change `default_settings()` and pass them to the Keyer:
 
@@ -261,7 +263,8 @@ the right share, is only tested.
   where fitting stops.
 - How much noise the model's mean removes, and which problem a refusal names.
 - The C++ header, the compiled vector code and keying from several threads, by test/hosts.sh. The
-  proofs are about the Stet source, and stop at the C interface.
+  proofs are about the Stet source, and stop at the C interface. So it's only tested that a Keyer works
+  however it's copied, moved, assigned or swapped, and that its model is shared and then freed.
 - That keying keeps its vector code, with no swatches, with two, and with two in a window, by
   test/speed.sh. It reads the compiler's notes, and counts the instructions that a frame takes, so a busy
   machine makes no difference. The count needs valgrind and AVX2, and without them the script says that

@@ -49,6 +49,11 @@ class Keyer {
         const Settings &settings = default_settings())
       : owner_(make(plate, width, height, stride, settings)) {}
 
+  // Declaring these makes every move a copy, so a keyer that was moved from goes on working. A real
+  // move would leave its `owner_` null.
+  Keyer(const Keyer &) = default;
+  Keyer &operator=(const Keyer &) = default;
+
   // Keys a whole frame in place, and returns the areas that are too similar to separate. A pixel is
   // protected if its byte of `mask` isn't 0. `similar` gets 255 for each similar pixel, or else 0.
   std::vector<Area> key_frame(std::span<Pixel> frame, int stride, std::span<const uint8_t> mask,
