@@ -37,8 +37,12 @@ int main() {
 
 - Pixels are 8-bit RGBA or BGRA. They come back **premultiplied**, so composite them as
   `keyed + background * (255 - alpha) / 255`.
-- `key_strip` keys some of the rows, in any order and from any number of threads. Once all the strips
-  are done, `find_areas(similar)` gives the report.
+- **Key each pixel only once.** The alpha that comes in is ignored, so keying a buffer again turns the
+  cleared wall solid black, (0, 0, 0, 255), and makes what was see-through solid, with nothing reported.
+  To hold a frame, keep the camera's picture, and key a fresh copy of it each time.
+- `key_strip` keys some of the rows, in any order and from any number of threads. **Strips mustn't
+  overlap,** since the rows that they share would be keyed twice. Once all the strips are done,
+  `find_areas(similar)` gives the report.
 - For the report, the frame is cut into tiles of 8 by 8. A tile *counts* if it's more than half marked
   in `similar`, or is in any block of 3 by 3 tiles that are each at least a quarter marked, as on a
   striped shirt. A tile that the frame's edge cuts short is measured by the pixels that it has, and a
@@ -75,6 +79,7 @@ get no area:
 - Glass in front of a gray floor or a very dark part of the wall, which comes out solid. Light the wall
   so that its green is everywhere at least 24 levels above its red and blue.
 - Anything that a window cuts off.
+- A wall that has turned black because it was keyed twice. Copy a held frame first.
 
 ## Swatches
 

@@ -109,6 +109,8 @@ export fn Keyer.new(
 // Keys `rows` rows in place, starting at row `top` of the frame. Each buffer holds just those rows.
 // A pixel is protected if its byte of `mask` isn't 0. Its byte of `similar` is set to 255 if it's
 // too similar to the backdrop to separate, and otherwise to 0.
+// Key each pixel only once: strips mustn't overlap, and copy a held frame first.
+// The alpha that comes in is ignored, so a second keying turns the cleared wall solid black.
 export fn Keyer.key_strip(
   self,
   top: i32,
@@ -150,6 +152,7 @@ export fn Keyer.key_strip(
 
 // Keys a strip as `key_strip` does, except for the pixels that fit one of up to 8 swatches. Their
 // rectangles are in the whole frame's coordinates.
+// Key each pixel only once: strips mustn't overlap, and copy a held frame first.
 export fn Keyer.key_strip_with_swatches(
   self,
   top: i32,
@@ -194,6 +197,7 @@ export fn Keyer.key_strip_with_swatches(
 
 // Keys a strip as `key_strip_with_swatches` does inside `window`, which is in the whole frame's
 // coordinates. Outside it nothing is marked, and each pixel is cleared unless it's protected.
+// Key each pixel only once: strips mustn't overlap, and copy a held frame first.
 export fn Keyer.key_strip_in_window(
   self,
   top: i32,
@@ -285,6 +289,8 @@ export fn Keyer.find_areas(self, similar: [u8]) -> List<Area> fails Problem {
 
 // Keys a whole frame in place, as one strip, and returns the areas that are too similar to
 // separate.
+// Key each pixel only once, so copy a held frame first.
+// The alpha that comes in is ignored, so a second keying turns the cleared wall solid black.
 export fn Keyer.key_frame(
   self,
   edit frame: [Pixel],
@@ -310,6 +316,7 @@ export fn Keyer.key_frame(
 }
 
 // Keys a frame as `key_frame` does, except for the pixels that fit one of up to 8 swatches.
+// Key each pixel only once, so copy a held frame first.
 export fn Keyer.key_frame_with_swatches(
   self,
   edit frame: [Pixel],
@@ -338,6 +345,7 @@ export fn Keyer.key_frame_with_swatches(
 
 // Keys a frame as `key_frame_with_swatches` does inside `window`. Outside it nothing is marked, and
 // each pixel is cleared unless it's protected.
+// Key each pixel only once, so copy a held frame first.
 export fn Keyer.key_frame_in_window(
   self,
   edit frame: [Pixel],

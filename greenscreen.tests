@@ -130,6 +130,24 @@ test "strips in any order give the whole frame's bytes" (seed: u32) {
   expect frame == whole and similar == whole_similar
 }
 
+test "keying a buffer again turns the cleared wall black, with no mark" {
+  keyer = Keyer.new([wall, wall], 2, 1, 2, Settings {})
+  var frame = [wall, mint], similar = [u8(9); 2]
+  _ = keyer.key_frame(edit frame, 2, [0; 2], edit similar)
+  expect frame == [pixel.transparent, faded_mint] and similar == [0, 255]
+
+  expect keyer.key_frame(edit frame, 2, [0; 2], edit similar) == []
+  expect frame == [rgb(0, 0, 0), rgb(170, 170, 170)] and similar == [0, 0]
+}
+
+test "the wall turns black where two strips overlap, with no mark" {
+  keyer = Keyer.new([wall; 3], 1, 3, 1, Settings {})
+  var frame = [wall; 3], similar = [u8(9); 3]
+  keyer.key_strip(0, 2, edit frame[..2], 1, [0; 2], edit similar[..2])
+  keyer.key_strip(1, 2, edit frame[1..], 1, [0; 2], edit similar[1..])
+  expect frame == [pixel.transparent, rgb(0, 0, 0), pixel.transparent] and similar == [0; 3]
+}
+
 test "a green product is reported until it's protected" {
   var rng = random.new(1)
   keyer = keyer_for(film_set(edit rng))

@@ -56,12 +56,15 @@ class Keyer {
 
   // Keys a whole frame in place, and returns the areas that are too similar to separate. A pixel is
   // protected if its byte of `mask` isn't 0. `similar` gets 255 for each similar pixel, or else 0.
+  // Key each pixel only once, so copy a held frame first. The alpha that comes in is ignored, and a
+  // second keying would turn the cleared wall solid black, with no report.
   std::vector<Area> key_frame(std::span<Pixel> frame, int stride, std::span<const uint8_t> mask,
                               std::span<uint8_t> similar) const {
     return key_frame_with_swatches(frame, stride, mask, similar, {});
   }
 
   // The same, with each product's color and the rectangle in which that applies.
+  // Key each pixel only once, so copy a held frame first.
   std::vector<Area> key_frame_with_swatches(std::span<Pixel> frame, int stride,
                                             std::span<const uint8_t> mask, std::span<uint8_t> similar,
                                             std::span<const Swatch> swatches) const {
@@ -72,7 +75,7 @@ class Keyer {
   }
 
   // The same inside `window`. Outside it nothing is marked, and each pixel is cleared unless it's
-  // protected.
+  // protected. Key each pixel only once, so copy a held frame first.
   std::vector<Area> key_frame_in_window(std::span<Pixel> frame, int stride, std::span<const uint8_t> mask,
                                         std::span<uint8_t> similar, Area window,
                                         std::span<const Swatch> swatches = {}) const {
@@ -83,12 +86,14 @@ class Keyer {
   }
 
   // Keys `rows` rows in place, starting at row `top`. Each buffer holds just those rows.
+  // As with key_frame, key each pixel only once: strips mustn't overlap, and copy a held frame first.
   void key_strip(int top, int rows, std::span<Pixel> strip, int stride,
                  std::span<const uint8_t> mask, std::span<uint8_t> similar) const {
     key_strip_with_swatches(top, rows, strip, stride, mask, similar, {});
   }
 
   // The same, with swatches whose rectangles are in the whole frame's coordinates.
+  // Key each pixel only once: strips mustn't overlap, and copy a held frame first.
   void key_strip_with_swatches(int top, int rows, std::span<Pixel> strip, int stride,
                                std::span<const uint8_t> mask, std::span<uint8_t> similar,
                                std::span<const Swatch> swatches) const {
@@ -100,6 +105,7 @@ class Keyer {
   }
 
   // The same inside `window`, which is in the whole frame's coordinates too.
+  // Key each pixel only once: strips mustn't overlap, and copy a held frame first.
   void key_strip_in_window(int top, int rows, std::span<Pixel> strip, int stride,
                            std::span<const uint8_t> mask, std::span<uint8_t> similar, Area window,
                            std::span<const Swatch> swatches = {}) const {
