@@ -70,8 +70,13 @@ cloth turns slightly see-through a little sooner than a gray one would.
 get no area:
 
 - Red or blue glass and sheer cloth, which can come out solid, with the wall's light in their color.
-- Green cloth that's so pale that it stays opaque. It's taken for spill, and loses its green tint,
-  which is up to 15 levels on a wall of (40, 180, 60), or 32 on a gray floor. Give it a swatch.
+- Any green or teal cloth with so little tint that it stays opaque, however pale or dark it is. That's
+  when its green is above the larger of its red and blue by up to 15 levels on a wall of (40, 180, 60),
+  or 32 on a gray floor. The tint is taken for spill, so the cloth changes color, with no mark. On that
+  wall, a bottle green coat of (20, 45, 30) comes out nearly black, as (15, 23, 23), and teal of
+  (0, 150, 136) comes out bluer, as (0, 129, 129). A swatch of its own color mends it. Only the very
+  darkest greens, such as (10, 25, 10), are too green for a swatch (see below), and have to be
+  protected.
 - Green pinstripes that cover under a quarter of a tile, a green strap that's up to 8 pixels wide, and
   a striped patch that's under 31 pixels across. Stripes with 8 pixels or more between them can be missed
   too. They all turn into holes, which are marked in `similar`. Protect them too.
@@ -83,8 +88,8 @@ get no area:
 
 ## Swatches
 
-A swatch says what color a product is, and in which rectangle. Mint or olive cloth then stays solid and
-keeps its color, red or blue cloth loses its ring, and spill comes off skin.
+A swatch says what color a product is, and in which rectangle. Mint, olive, bottle green or teal cloth
+then stays solid and keeps its color, red or blue cloth loses its ring, and spill comes off skin.
 
 ```cpp
 std::vector<greenscreen::Swatch> swatches{

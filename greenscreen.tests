@@ -366,6 +366,20 @@ test "in a wide frame, each pixel gets just the swatches that cover it, in any o
   }
 }
 
+test "dark green and teal cloth change color with no mark, until they have a swatch" {
+  bottle_green = (rgb(20, 45, 30), rgb(15, 23, 23))
+  teal = (rgb(0, 150, 136), rgb(0, 129, 129))
+  (cloth, changed) = each(bottle_green, teal)
+  expect keyed_alone(cloth, wall, 0, []) == (changed, 0)
+  expect keyed_alone(cloth, wall, 0, [cloth]) == (cloth, 0)
+}
+
+test "the very darkest green is too green for a swatch, and has to be protected" {
+  cloth = rgb(10, 25, 10)
+  expect keyed_alone(cloth, wall, 0, [cloth]) == (rgb(5, 3, 3), 0)
+  expect keyed_alone(cloth, wall, 1, []) == (cloth, 0)
+}
+
 test "eight swatches are accepted, and the last one counts" {
   expect keyed_alone(mint, wall, 0, List.filled(7, red_cloth) + [mint]) == (mint, 0)
 }
