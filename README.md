@@ -111,14 +111,20 @@ areas = keyer.key_frame_with_swatches(frame, stride, mask, similar, swatches);
 brightest part. Darker folds are mixes, but anything brighter than the swatch either doesn't fit or is
 put down to the wall showing through. Stay away from edges and shiny spots, and from spill, which would
 be kept as the product's own. Give each color of a pattern its own swatch. Draw the rectangle around
-the product and its soft edge, with as little else in it as you can.
+the product and its soft edge, with as little else in it as you can. **Skin, hair and other cloth that
+are left in the rectangle may each need a swatch too,** so look at them in the keyed picture.
 
 **Their limits:**
 
 - One frame can't tell a brown belt from the soft edge of a red dress, since both are red plus wall.
   With a red swatch the belt is see-through and marked, until it has a swatch too. The dress's edge is
   then solid wherever it has the belt's color, with no mark, so keep the belt's rectangle tight.
-- Anything else in the rectangle that fits is taken for the product. So gray that's near a mint swatch's
+- **A swatch can spoil the person who wears the clothes,** and no rectangle can leave them out. With a
+  red dress's swatch of (200, 40, 60), tan arms of (198, 134, 96) turn red and see-through, and so does
+  brown hair of (60, 40, 30). Both are marked. Adding a swatch of that skin mends both.
+- **A swatch can recolor something with no mark,** since anything in the rectangle that fits is taken for
+  the product. With a skin swatch of (224, 172, 140), khaki trousers of (120, 110, 80) turn brown, and
+  stay solid and unmarked. A swatch of the khaki mends that. Likewise, gray that's near a mint swatch's
   mixes can keep a green tint, and light spill on it can be misjudged.
 - A soft edge that fits is see-through, so it's marked like any other. One that's blurred over 4 pixels
   and has spill beside it can get small areas, where a solid ring got none.

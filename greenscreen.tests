@@ -380,6 +380,21 @@ test "the very darkest green is too green for a swatch, and has to be protected"
   expect keyed_alone(cloth, wall, 1, []) == (cloth, 0)
 }
 
+test "a red swatch turns skin and hair red and see-through, until the skin has a swatch too" {
+  skin = rgb(198, 134, 96)
+  hair = rgb(60, 40, 30)
+  (seen, spoiled) = each((skin, rgba(176, 33, 62, 176)), (hair, rgba(53, 10, 20, 233)))
+  expect keyed_alone(seen, wall, 0, [red_cloth]) == (spoiled, 255)
+  expect keyed_alone(seen, wall, 0, [red_cloth, skin]) == (seen, 0)
+}
+
+test "a skin swatch turns khaki brown with no mark, until the khaki has a swatch too" {
+  skin = rgb(224, 172, 140)
+  khaki = rgb(120, 110, 80)
+  expect keyed_alone(khaki, wall, 0, [skin]) == (rgb(115, 89, 73), 0)
+  expect keyed_alone(khaki, wall, 0, [skin, khaki]) == (khaki, 0)
+}
+
 test "eight swatches are accepted, and the last one counts" {
   expect keyed_alone(mint, wall, 0, List.filled(7, red_cloth) + [mint]) == (mint, 0)
 }
