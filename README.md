@@ -80,6 +80,10 @@ get no area:
 - Green pinstripes that cover under a quarter of a tile, a green strap that's up to 8 pixels wide, and
   a striped patch that's under 31 pixels across. Stripes with 8 pixels or more between them can be missed
   too. They all turn into holes, which are marked in `similar`. Protect them too.
+- Green checks and dots, which turn into marked holes as well. On white cloth, squares of (30, 140, 70)
+  get no area if they're 3 pixels wide in every 6, or 5 in every 16. **As the cloth moves, a pattern may
+  be reported in one place and not in another,** since that depends on how it falls on the tiles. So a
+  green pattern has to be protected, even while it has no area.
 - A product within the tolerance of the backdrop, which vanishes unless it's protected.
 - Glass in front of a gray floor or a very dark part of the wall, which comes out solid. Light the wall
   so that its green is everywhere at least 24 levels above its red and blue.

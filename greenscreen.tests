@@ -232,6 +232,42 @@ test "a shirt is reported if a quarter of it is green stripes, whole or in strip
   expect keyer.find_areas(similar) == expected
 }
 
+const check_green = rgb(30, 140, 70)
+const white_cloth = rgb(228, 228, 228)
+
+// A picture of 48 by 48, with a check of `size` in every `period`, moved up and left by `shift`.
+fn with_checks<T: Copy>(size: Int, period: Int, shift: Int, inside: T, outside: T) -> List<T> {
+  List.filled_by(48 * 48, at => {
+    is_inside = (at % 48 + shift) % period < size and (at / 48 + shift) % period < size
+    if is_inside { inside } else { outside }
+  })
+}
+
+// Keys a frame of 48 by 48 in front of the wall, with this byte all over its mask.
+fn keyed_cloth(cloth: [Pixel], protection: u8) -> (List<Pixel>, List<u8>, List<Area>) {
+  keyer = Keyer.new(List.filled(48 * 48, wall), 48, 48, 48, default_settings())
+  var frame = copy cloth, similar = List.filled(48 * 48, u8(9))
+  found = keyer.key_frame(edit frame, 48, List.filled(48 * 48, protection), edit similar)
+  (frame, similar, found)
+}
+
+test "green checks and dots become marked holes with no area, until they're protected" {
+  (size, period, marked) = each((3, 6, 576), (5, 16, 225))
+  cloth = with_checks(size, period, 0, check_green, white_cloth)
+  (frame, similar, found) = keyed_cloth(cloth, 0)
+  expect frame == with_checks(size, period, 0, rgba(7, 35, 35, 107), white_cloth)
+  expect similar == with_checks(size, period, 0, u8(255), 0)
+  expect similar.count(byte => byte == 255) == marked and found == []
+
+  expect keyed_cloth(cloth, 1) == (cloth, List.filled(48 * 48, u8(0)), List<Area>())
+}
+
+test "the same checks are reported in one place and not in another" {
+  (shift, area_count) = each((0, 9), (3, 0))
+  (_, similar, found) = keyed_cloth(with_checks(8, 16, shift, check_green, white_cloth), 0)
+  expect similar == with_checks(8, 16, shift, u8(255), 0) and found.size == area_count
+}
+
 test "a frame's padding is left alone" {
   keyer = Keyer.new(List.filled(4, wall), 2, 2, 2, Settings {})
   var frame = List.filled(each(5, 6), wall), similar = [u8(0); 4]
