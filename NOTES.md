@@ -1,10 +1,7 @@
 # Notes
 
 ## Open questions about the spec
-- **Should a window clear a protected pixel that's outside it?** The window's ticket says that
-  everything outside is cleared. But SPEC.md and rule 1 say that a protected pixel stays opaque, and the
-  ticket doesn't list that among the rules that stop at the window. So for now it stays, with its exact
-  color and no mark. To cut it off too, the studio's program has to zero the mask out there.
+None.
 
 ## Rules that must always hold
 1. A protected pixel stays fully opaque, with exactly its original color, even outside a window.
@@ -25,7 +22,7 @@
    unless it fits a swatch. With the defaults, spill is light up to about an eighth of the wall.
 10. A frame is keyed in time for live video, so the loops over its pixels keep their vector code. With
     no swatches or no window it pays nothing for them. With two swatches, each over a quarter of a 1080p
-    frame, one core keys 60 frames a second, with a window or without.
+    frame, one core of a processor with AVX2 keys 60 frames a second, with a window or without.
 11. An unprotected pixel of exactly a swatch's color, in its rectangle, stays opaque and keeps that
     color, whatever other swatches there are. The only exceptions are where it doesn't stand out, or
     the swatch is ignored as too green.

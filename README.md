@@ -59,7 +59,8 @@ int main() {
 | `similar_share` | 33 | The share, in 255ths, from which a pixel that doesn't match is too similar. One more than `spill_share` marks whatever is partly see-through, including spill of over an eighth of the wall. 85 overlooks spill up to a third, but also pale mint or olive cloth, which then fades with no report |
 
 On one core of a Xeon with AVX2, a 1080p frame takes about 5 ms and a 4K one 20 ms. Making a Keyer
-takes about 0.3 s and 1 s.
+takes about 0.3 s and 1 s. **The promise of 60 frames a second on one core is for a processor with
+AVX2.** Without it, key each frame in strips on several threads.
 
 With no swatch, the share is read from green that's above both red and blue. So spill that's too weak
 to make a color greenish, as on skin or red cloth, stays, and the blurred edge of a strongly colored
@@ -146,7 +147,7 @@ frame, on the same core when it's otherwise idle:
 | Eight over the whole frame | 50 ms |
 
 At 60 frames a second, a frame has 16.7 ms. Once the rectangles add up to a whole frame, or the machine
-is busy, key it in strips on several threads.
+is busy or has no AVX2, key it in strips on several threads.
 
 ## A window
 
