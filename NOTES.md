@@ -4,37 +4,33 @@
 None.
 
 ## Rules that must always hold
-1. A protected pixel stays fully opaque, with exactly its original color, even outside a window.
+1. A protected pixel stays fully opaque, with exactly its original color, even outside a window. Any
+   other pixel outside one becomes (0, 0, 0, 0), whatever its color, and no pixel there is marked.
 2. An unprotected pixel that matches the backdrop at its place becomes fully transparent. Being within
    the tolerance of the empty set's own pixel there is always enough. So the empty set vanishes,
    however unevenly it's lit and however it's creased.
 3. Removing spill never adds green.
-4. Keying a frame in strips gives the same bytes as keying it whole, with any window or none.
+4. A frame gets the same bytes whether it's keyed whole or in strips, and whatever the order of its
+   swatches.
 5. A product with no green in it, and unlike the backdrop, stays solid and keeps its color, unless it
-   fits a swatch.
-6. Nothing that can be told from the backdrop fades far without being marked as too similar. With the
-   defaults, every pixel that comes out partly see-through is marked.
+   fits a swatch or is outside a window.
+6. Nothing that can be told from the backdrop fades far without being marked as too similar, unless it's
+   outside a window. With the defaults, every pixel that comes out partly see-through is marked.
 7. A call with the wrong sizes is refused and changes nothing. So is one with more than 8 swatches, or
    with a swatch or a window whose width or height is under 1. It never crashes the studio's program.
 8. Every tile that counts lies within an area, and no area is reported without one. Wherever a patch
    of 12 by 12 pixels is marked, an area is reported.
 9. Light spill on a gray or white product makes no hole in it, and isn't marked as too similar,
-   unless it fits a swatch. With the defaults, spill is light up to about an eighth of the wall.
+   unless it fits a swatch or is outside a window. With the defaults, spill is light up to about an
+   eighth of the wall.
 10. A frame is keyed in time for live video, so the loops over its pixels keep their vector code. With
     no swatches or no window it pays nothing for them. With two swatches, each over a quarter of a 1080p
     frame, one core of a processor with AVX2 keys 60 frames a second, with a window or without.
 11. An unprotected pixel of exactly a swatch's color, in its rectangle, stays opaque and keeps that
-    color, whatever other swatches there are. The only exceptions are where it doesn't stand out, or
-    the swatch is ignored as too green.
-12. A pixel that fits no swatch gets exactly the bytes and mark that it gets with no swatches.
-13. The order of the swatches never matters.
-14. A pixel inside a window gets exactly the bytes and mark that it gets with no window.
-15. No pixel outside a window is marked. An unprotected one becomes (0, 0, 0, 0), whatever its color.
-16. No way of copying, moving, assigning or swapping C++ keyers leaves one that crashes when it's used.
+    color, whatever other swatches there are. The only exceptions are where it doesn't stand out, it's
+    outside a window, or the swatch is ignored as too green.
+12. No way of copying, moving, assigning or swapping C++ keyers leaves one that crashes when it's used.
     One that was moved from works as a copy does. The model is shared, and freed once no keyer has it.
-
-Every rule holds with any swatches, apart from where 5 and 9 say otherwise. With a window, 5, 6, 9 and
-11 hold only inside it, and the rest hold everywhere.
 
 ## Other rules that a user would notice
 - The alpha of the frame, the plate and a swatch is ignored on the way in. Levels are used as they are,

@@ -283,7 +283,7 @@ pub fn keyed_with_swatches(
   Output { frame, similar }
 }
 
-// Rule 12: a pixel that can't fit gets the bytes that `key_frame` gives it.
+// A pixel that can't fit a swatch gets the bytes that `key_frame` gives it.
 pub fn keyed_with_and_without(
   keyer: Keyer,
   seen: [Pixel],
@@ -319,7 +319,7 @@ pub fn keyed_with_and_without(
   (Output { frame, similar }, Output { frame: plain, similar: plain_similar })
 }
 
-// Rules 4 and 13: any strip gets the bytes that its rows get in the whole frame, even if it's given
+// Rule 4: any strip gets the bytes that its rows get in the whole frame, even if it's given
 // the swatches in another order.
 pub fn keyed_both_ways_with_swatches(
   keyer: Keyer,
@@ -391,7 +391,7 @@ pub fn keyed_both_ways_with_swatches(
   (Output { frame, similar }, Output { frame: strip, similar: strip_similar })
 }
 
-// Rules 1, 14 and 15: a frame that's keyed in a window, and the same frame keyed with none.
+// Rule 1, for a window. A pixel inside it gets the bytes that it gets with no window.
 pub fn keyed_in_window_and_without(
   keyer: Keyer,
   seen: [Pixel],

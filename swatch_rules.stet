@@ -47,7 +47,7 @@ pub proof fn a_swatchs_color_is_kept(
   }
 }
 
-// Rule 12. The 2 levels are for rounding.
+// A pixel that can't fit a swatch is keyed as with none. The 2 levels are for rounding.
 pub proof fn other_pixels_are_left_alone(
   seen: Pixel,
   backdrop: Backdrop,
@@ -68,7 +68,7 @@ pub proof fn other_pixels_are_left_alone(
   }
 }
 
-// Rule 13. Giving a swatch twice makes no difference either.
+// Rule 4, for the order of the swatches. Giving a swatch twice makes no difference either.
 pub proof fn the_order_never_matters(
   seen: Pixel,
   backdrop: Pixel,
