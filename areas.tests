@@ -1,4 +1,5 @@
 import random
+import ./helpers { rectangle }
 
 fn areas_in(width: Length, height: Length, is_marked: fn(Int, Int) -> Bool) -> List<Area> {
   marks = List.filled_by(
@@ -8,18 +9,14 @@ fn areas_in(width: Length, height: Length, is_marked: fn(Int, Int) -> Bool) -> L
   find(marks, width, height)
 }
 
-fn area(left: Int, top: Int, width: Int, height: Int) -> Area {
-  Area { left: i32(left), top: i32(top), width: i32(width), height: i32(height) }
-}
-
 test "a clean frame has no areas, and a marked one is a single area" {
   expect areas_in(21, 13, (_, _) => false) == []
-  expect areas_in(21, 13, (_, _) => true) == [area(0, 0, 21, 13)]
+  expect areas_in(21, 13, (_, _) => true) == [rectangle(0, 0, 21, 13)]
 }
 
 test "a tile counts once it's more than half marked" {
   expect areas_in(8, 8, (x, y) => y * 8 + x < 32) == []
-  expect areas_in(8, 8, (x, y) => y * 8 + x < 33) == [area(0, 0, 8, 8)]
+  expect areas_in(8, 8, (x, y) => y * 8 + x < 33) == [rectangle(0, 0, 8, 8)]
 }
 
 test "a soft edge isn't an area" {
@@ -29,19 +26,19 @@ test "a soft edge isn't an area" {
 }
 
 test "a soft edge is an area where it turns a corner, or fills a tile that's cut short" {
-  expect areas_in(8, 8, (x, y) => x < 3 or y < 3) == [area(0, 0, 8, 8)]
-  expect areas_in(13, 8, (x, _) => x >= 10) == [area(8, 0, 5, 8)]
+  expect areas_in(8, 8, (x, y) => x < 3 or y < 3) == [rectangle(0, 0, 8, 8)]
+  expect areas_in(13, 8, (x, _) => x >= 10) == [rectangle(8, 0, 5, 8)]
 }
 
 test "a block of 3 by 3 tiles counts once each is a quarter marked" {
-  expect areas_in(24, 24, (_, y) => y % 4 == 0) == [area(0, 0, 24, 24)]
+  expect areas_in(24, 24, (_, y) => y % 4 == 0) == [rectangle(0, 0, 24, 24)]
 
   cleared = (each(0..24), 4 * each(0..6))
   expect areas_in(24, 24, (x, y) => y % 4 == 0 and (x, y) != cleared) == []
 }
 
 test "a block may have tiles that are cut short, but needs all nine" {
-  expect areas_in(20, 20, (_, y) => y % 4 == 0) == [area(0, 0, 20, 20)]
+  expect areas_in(20, 20, (_, y) => y % 4 == 0) == [rectangle(0, 0, 20, 20)]
   expect areas_in(24, 16, (_, y) => y % 4 == 0) == []
   expect areas_in(16, 24, (_, y) => y % 4 == 0) == []
 }
@@ -51,8 +48,8 @@ fn areas_of_stripes_and_tile(column: Int, row: Int) -> List<Area> {
 }
 
 test "a block and a full tile are one area if they touch" {
-  expect areas_of_stripes_and_tile(3, 3) == [area(0, 0, 32, 32)]
-  expect areas_of_stripes_and_tile(4, 3) == [area(0, 0, 24, 24), area(32, 24, 8, 8)]
+  expect areas_of_stripes_and_tile(3, 3) == [rectangle(0, 0, 32, 32)]
+  expect areas_of_stripes_and_tile(4, 3) == [rectangle(0, 0, 24, 24), rectangle(32, 24, 8, 8)]
 }
 
 test "a straight band that's 4 pixels wide isn't an area, wherever it lies" {
@@ -62,9 +59,9 @@ test "a straight band that's 4 pixels wide isn't an area, wherever it lies" {
 }
 
 test "stripes on half of a cloth are an area, but a strap that two tiles share evenly isn't" {
-  expect areas_in(64, 64, (_, y) => y % 8 < 4) == [area(0, 0, 64, 64)]
+  expect areas_in(64, 64, (_, y) => y % 8 < 4) == [rectangle(0, 0, 64, 64)]
   expect areas_in(64, 64, (x, _) => 4 <= x < 12) == []
-  expect areas_in(64, 64, (x, _) => 4 <= x < 13) == [area(8, 0, 8, 64)]
+  expect areas_in(64, 64, (x, _) => 4 <= x < 13) == [rectangle(8, 0, 8, 64)]
 }
 
 test "a patch of 12 by 12 is found wherever it is" {
@@ -74,8 +71,8 @@ test "a patch of 12 by 12 is found wherever it is" {
 }
 
 test "tiles that touch at a corner are one area, and those with a gap are two" {
-  expect areas_in(16, 16, (x, y) => (x < 8) != (y < 8)) == [area(0, 0, 16, 16)]
-  expect areas_in(24, 16, (x, _) => x / 8 != 1) == [area(0, 0, 8, 16), area(16, 0, 8, 16)]
+  expect areas_in(16, 16, (x, y) => (x < 8) != (y < 8)) == [rectangle(0, 0, 16, 16)]
+  expect areas_in(24, 16, (x, _) => x / 8 != 1) == [rectangle(0, 0, 8, 16), rectangle(16, 0, 8, 16)]
 }
 
 fn are_near(a: Area, b: Area) -> Bool {
@@ -87,7 +84,7 @@ fn plain_tiles(marks: [u8], width: Int, height: Int) -> List<Area> {
   var over_half = List<Area>(), quarters = List<Area>()
   for top in 0..height by 8 {
     for left in 0..width by 8 {
-      tile = area(left, top, min(8, width - left), min(8, height - top))
+      tile = rectangle(left, top, min(8, width - left), min(8, height - top))
       var marked = 0, clean = 0
       for y in top..top + tile.height {
         for x in left..left + tile.width {
@@ -127,7 +124,7 @@ fn plain_find(marks: [u8], width: Int, height: Int) -> List<Area> {
       bottom = max(bottom, member.top + member.height)
     }
 
-    found.push(area(left, tile.top, right - left, bottom - tile.top))
+    found.push(rectangle(left, tile.top, right - left, bottom - tile.top))
   }
 
   found
@@ -181,5 +178,5 @@ test "stripes on a quarter of a patch of 31 by 31 are found, wherever it is and 
 
 test "every area is reported, however many there are" {
   found = areas_in(640, 480, (x, y) => x % 16 < 8 and y % 16 < 8)
-  expect found == List.filled_by(40 * 30, at => area(at % 40 * 16, at / 40 * 16, 8, 8))
+  expect found == List.filled_by(40 * 30, at => rectangle(at % 40 * 16, at / 40 * 16, 8, 8))
 }

@@ -1,5 +1,5 @@
 import random
-import ./helpers { rgb, wall }
+import ./helpers { gray_floor, rgb, wall }
 
 const square = Layout { width: 20, rows: 20, stride: 20 }
 
@@ -24,13 +24,8 @@ test "the model averages the camera's noise away" {
 }
 
 test "a seam and the floor's edge stay sharp" {
-  plate = draw((x, y) => if y >= 15 {
-    rgb(120, 120, 120)
-  } else if x == 7 {
-    rgb(30, 150, 50)
-  } else {
-    wall
-  })
+  plate =
+    draw((x, y) => if y >= 15 { gray_floor } else if x == 7 { rgb(30, 150, 50) } else { wall })
 
   expect model(plate, square, 10) == plate
 }

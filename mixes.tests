@@ -1,5 +1,5 @@
 import random { Rng }
-import ./helpers { any_color, brown, mint, red_cloth, rgb, wall }
+import ./helpers { any_color, brown, gray_floor, mint, red_cloth, rgb, wall }
 
 fn on_wall(seen: Pixel, color: Pixel) -> Fit { fit_of(seen, color, wall, 10) }
 
@@ -24,7 +24,7 @@ test "a mix is no brighter than the swatch, and has no more than all of the back
 test "each channel has to be within the tolerance" {
   (tolerance, off) = (each(0, 10, 40), each(0..=41))
   seen = each(rgb(off, 0, 0), rgb(0, off, 0), rgb(0, 0, off))
-  fit = fit_of(seen, rgb(0, 0, 0), rgb(120, 120, 120), u8(tolerance))
+  fit = fit_of(seen, rgb(0, 0, 0), gray_floor, u8(tolerance))
   expect (fit != no_fit) == (off <= tolerance)
 }
 
@@ -43,7 +43,9 @@ test "a swatch is ignored once it's over two thirds as green as a green backdrop
   expect fit_of(wall, wall, rgb(100, 124, 100), 10) == no_fit
 }
 
-// A slow model of the ticket's rule. It searches for the nearest mix, and rounds nothing.
+// A slow model of `fit_of`, which searches and rounds nothing. The nearest mix is the one with the
+// least sum of squared differences, and a pixel fits if that's within the tolerance in every
+// channel.
 data ExactMix { share: F64, error: F64 }
 
 fn levels(color: Pixel) -> [F64; 3] { [F64(color.red), F64(color.green), F64(color.blue)] }

@@ -1,21 +1,22 @@
-import ./helpers { even, rgb, rgba, wall }
+import ./helpers {
+  even, faded_mint, faded_olive, gray_floor, marked, mint, olive, rgb, rgba, swapped, unmarked,
+  wall,
+}
 
 fn on_wall(seen: Pixel) -> Keyed { key(seen, even(wall), false, Settings {}) }
 
-fn separated(pixel: Pixel) -> Keyed { Keyed { pixel, is_too_similar: false } }
-
 test "a protected pixel keeps its color, even if that's the wall's" {
-  expect key(rgba(40, 180, 60, 7), even(wall), true, Settings {}) == separated(wall)
+  expect key(rgba(40, 180, 60, 7), even(wall), true, Settings {}) == unmarked(wall)
 }
 
 test "the wall vanishes up to the tolerance, and then fades in" {
-  expect on_wall(wall) == separated(transparent)
-  expect on_wall(rgb(50, 170, 70)) == separated(transparent)
-  expect on_wall(rgb(50, 169, 70)) == Keyed { pixel: rgba(15, 12, 18, 32), is_too_similar: true }
+  expect on_wall(wall) == unmarked(transparent)
+  expect on_wall(rgb(50, 170, 70)) == unmarked(transparent)
+  expect on_wall(rgb(50, 169, 70)) == marked(rgba(15, 12, 18, 32))
 }
 
 test "a pixel fades in from the plate's own pixel as it does from the average" {
-  floor = Backdrop { color: rgb(120, 120, 120), sample: rgb(110, 120, 120) }
+  floor = Backdrop { color: gray_floor, sample: rgb(110, 120, 120) }
   for (beyond, alpha) in [(0, 0), (1, 32), (4, 128), (7, 255), (8, 255)] {
     red = each(100 - beyond, 130 + beyond)
     expect key(rgb(red, 120, 120), floor, false, Settings {}).pixel.alpha == alpha
@@ -38,12 +39,12 @@ test "clothes with no green tint are untouched" {
     rgb(224, 172, 140),
   )
 
-  expect on_wall(cloth) == separated(cloth)
+  expect on_wall(cloth) == unmarked(cloth)
 }
 
 test "spill comes off a white shirt, which stays opaque" {
   // This is a tenth of the wall's light on top of (220, 220, 220).
-  expect on_wall(rgb(224, 238, 226)) == separated(rgb(220, 220, 220))
+  expect on_wall(rgb(224, 238, 226)) == unmarked(rgb(220, 220, 220))
 }
 
 test "spill is overestimated on yellow, so it turns see-through a little sooner" {
@@ -70,43 +71,40 @@ test "a highlight on glass keeps its brightness" {
 }
 
 test "green clothes are too similar" {
-  mint = rgb(150, 220, 160)
+  spring_green = rgb(150, 220, 160)
   bottle_green = rgb(10, 60, 20)
   lime = rgb(60, 255, 40)
-  expect on_wall(each(mint, bottle_green, lime)).is_too_similar
+  expect on_wall(each(spring_green, bottle_green, lime)).is_too_similar
 }
 
 test "pale mint and olive cloth fade and are marked, but not with a similar_share of 85" {
-  mint = (rgb(180, 215, 185), rgba(170, 170, 170, 193))
-  olive = (rgb(107, 142, 35), rgba(95, 90, 18, 181))
-  (cloth, faded) = each(mint, olive)
-  expect on_wall(cloth) == Keyed { pixel: faded, is_too_similar: true }
-  expect key(cloth, even(wall), false, Settings { similar_share: 85 }) == separated(faded)
+  (cloth, faded) = each((mint, faded_mint), (olive, faded_olive))
+  expect on_wall(cloth) == marked(faded)
+  expect key(cloth, even(wall), false, Settings { similar_share: 85 }) == unmarked(faded)
 }
 
 test "red or blue glass is taken for something solid, with the wall's light in it" {
   // These are half of the wall behind half of (205, 40, 60) and of (30, 60, 200).
   glass = each(rgb(123, 110, 60), rgb(35, 120, 130))
-  expect on_wall(glass) == separated(glass)
+  expect on_wall(glass) == unmarked(glass)
 }
 
 test "where the set isn't green, only what matches it vanishes" {
   floor = rgb(120, 124, 120)
-  expect key(floor, even(floor), false, Settings {}) == separated(transparent)
+  expect key(floor, even(floor), false, Settings {}) == unmarked(transparent)
 
   shoe_with_spill = key(rgb(30, 42, 30), even(floor), false, Settings {})
-  expect shoe_with_spill == separated(rgb(30, 30, 30))
+  expect shoe_with_spill == unmarked(rgb(30, 30, 30))
 
   green_shoe = key(rgb(30, 140, 30), even(floor), false, Settings {})
-  expect green_shoe == Keyed { pixel: rgb(30, 30, 30), is_too_similar: true }
+  expect green_shoe == marked(rgb(30, 30, 30))
 }
 
 test "glass is seen through down to a backdrop with 24 levels of tint" {
   // This is half of the dim corner's light behind a gray veil.
   glass = rgb(55, 70, 58)
-  expect key(glass, even(rgb(10, 40, 16)), false, Settings {})
-    == Keyed { pixel: rgba(50, 50, 50, 128), is_too_similar: true }
-  expect key(glass, even(rgb(10, 39, 16)), false, Settings {}) == separated(rgb(55, 58, 58))
+  expect key(glass, even(rgb(10, 40, 16)), false, Settings {}) == marked(rgba(50, 50, 50, 128))
+  expect key(glass, even(rgb(10, 39, 16)), false, Settings {}) == unmarked(rgb(55, 58, 58))
 }
 
 test "a product on a gray floor is reported once it loses over 32 levels of green" {
@@ -132,14 +130,14 @@ test "with a similar_share of 85, spill is unreported up to a third of the wall"
 }
 
 test "by default, the mark starts at the level where a pixel turns see-through" {
-  expect on_wall(gray_with_tint(15)) == separated(rgb(95, 93, 93))
-  expect on_wall(gray_with_tint(16)) == Keyed { pixel: rgba(95, 92, 92, 251), is_too_similar: true }
+  expect on_wall(gray_with_tint(15)) == unmarked(rgb(95, 93, 93))
+  expect on_wall(gray_with_tint(16)) == marked(rgba(95, 92, 92, 251))
 }
 
 test "the tolerance sets what vanishes" {
   tolerance = each(0, 10, 40)
   settings = Settings { tolerance: u8(tolerance) }
-  expect key(rgb(40, 180 - tolerance, 60), even(wall), false, settings) == separated(transparent)
+  expect key(rgb(40, 180 - tolerance, 60), even(wall), false, settings) == unmarked(transparent)
   expect key(rgb(40, 179 - tolerance, 60), even(wall), false, settings).pixel.alpha > 0
 }
 
@@ -173,8 +171,6 @@ test "only the tint beyond a product's own counts toward its mark" {
   expect separate(gray_with_tint(100), wall, 0, u8(own_tint), Settings {}).is_too_similar
     == (own_tint < 68)
 }
-
-fn swapped(pixel: Pixel) -> Pixel { Pixel { ..pixel, red: pixel.blue, blue: pixel.red } }
 
 test "BGRA gives what RGBA does" (seen: Pixel, other: Pixel, settings: Settings) {
   for backdrop in [wall, other] {

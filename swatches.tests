@@ -1,5 +1,8 @@
 import random
-import ./helpers { any_color, brown, even, everywhere, mint, red_cloth, rgb, rgba, wall }
+import ./helpers {
+  any_color, brown, even, everywhere, gray_floor, is_in, marked, mint, rectangle, red_cloth, rgb,
+  rgba, swapped, unmarked, wall,
+}
 
 // Keys the top left pixel of a frame, with a swatch of each of these colors over all of it.
 fn keyed(seen: Pixel, backdrop: Backdrop, is_protected: Bool, colors: [Pixel]) -> Keyed {
@@ -9,10 +12,6 @@ fn keyed(seen: Pixel, backdrop: Backdrop, is_protected: Bool, colors: [Pixel]) -
 }
 
 fn on_wall(seen: Pixel, colors: [Pixel]) -> Keyed { keyed(seen, even(wall), false, colors) }
-
-fn unmarked(pixel: Pixel) -> Keyed { Keyed { pixel, is_too_similar: false } }
-
-fn marked(pixel: Pixel) -> Keyed { Keyed { pixel, is_too_similar: true } }
 
 test "a soft edge loses its share of the wall, and is marked" {
   expect on_wall(rgb(124, 201, 135), [mint]) == marked(rgba(108, 129, 111, 153))
@@ -30,7 +29,7 @@ test "spill comes off skin" {
 }
 
 test "tint that's beyond the swatch's own comes off" {
-  expect keyed(rgb(180, 223, 185), even(rgb(120, 120, 120)), false, [mint]) == unmarked(mint)
+  expect keyed(rgb(180, 223, 185), even(gray_floor), false, [mint]) == unmarked(mint)
 }
 
 test "the fit with the least share wins, in either order" {
@@ -49,7 +48,7 @@ test "a swatch that's too green to separate is ignored" {
 }
 
 test "mint on a gray floor keeps its tint with a swatch, and loses it without" {
-  floor = even(rgb(120, 120, 120))
+  floor = even(gray_floor)
   expect keyed(mint, floor, false, [mint]) == unmarked(mint)
   expect keyed(mint, floor, false, []) == unmarked(rgb(180, 185, 185))
 }
@@ -74,8 +73,6 @@ test "a highlight in front of the whole wall fits, with all of the wall as its s
   expect on_wall(rgb(140, 200, 90), [red_cloth]) == marked(rgba(100, 20, 30, 100))
 }
 
-fn swapped(color: Pixel) -> Pixel { Pixel { ..color, red: color.blue, blue: color.red } }
-
 test "BGRA gives what RGBA does, and no alpha that comes in matters" (seed: u32, alpha: u8) {
   var rng = random.new(seed)
   for _ in 0..200 {
@@ -91,20 +88,17 @@ test "BGRA gives what RGBA does, and no alpha that comes in matters" (seed: u32,
 fn expect_to_apply_in(area: Area, left: Length, y: Length) {
   var fits = [no_fit; 8]
   find_fits([mint; 8], [wall; 8], left, y, [Swatch { color: mint, area }], 10, edit fits)
-  for at, fit in fits {
-    is_inside = 0 <= left + at - area.left < area.width and 0 <= y - area.top < area.height
-    expect (fit != no_fit) == is_inside
-  }
+  for at, fit in fits { expect (fit != no_fit) == is_in(area, left + at, y) }
 }
 
 test "a swatch applies in its rectangle, and nowhere else" {
-  area = Area { left: i32(each(-2..14)), top: 3, width: i32(each(1, 3, 20)), height: 2 }
+  area = rectangle(each(-2..14), 3, each(1, 3, 20), 2)
   expect_to_apply_in(area, 4, each(2..=5))
 }
 
 test "a rectangle may reach as far as an int does" {
   (least, most) = (i32.min_value(), i32.max_value())
   start = each(least, -1, 6, most)
-  expect_to_apply_in(Area { left: start, top: 0, width: most, height: most }, 4, 6)
-  expect_to_apply_in(Area { left: 0, top: start, width: most, height: most }, 4, 6)
+  expect_to_apply_in(rectangle(start, 0, most, most), 4, 6)
+  expect_to_apply_in(rectangle(0, start, most, most), 4, 6)
 }
