@@ -1,5 +1,8 @@
 import random { Rng }
-import ./helpers { any_color, everywhere, mint, rectangle, red_cloth, rgb, rgba, wall }
+import ./helpers {
+  any_color, everywhere, faded_mint, faded_olive, is_in, mint, olive, rectangle, red_cloth, rgb,
+  rgba, wall,
+}
 
 // A set whose light falls off to the left and the top, with a seam and a gray floor.
 fn set_color(x: Int, y: Int) -> Pixel {
@@ -33,6 +36,92 @@ fn with_confetti(frame: [Pixel], edit rng: Rng) -> List<Pixel> {
     if rng.below(2) == 0 { return color }
     rgba(rng.below(256), rng.below(256), rng.below(256), rng.below(256))
   })
+}
+
+fn any_rectangle(columns: Int, rows: Int, edit rng: Rng) -> Area {
+  (left, top) = (rng.below(columns + 40) - 40, rng.below(rows + 1) - 1)
+  rectangle(left, top, 1 + rng.below(columns), 1 + rng.below(rows))
+}
+
+// The two walls are too unlike to be averaged together.
+fn patchy_plate(size: Int, edit rng: Rng) -> List<Pixel> {
+  List.filled_by(size, _ => if rng.below(2) == 0 { wall } else { rgb(20, 120, 30) })
+}
+
+fn mint_swatch(columns: Int, rows: Int) -> Swatch {
+  Swatch { color: mint, area: rectangle(0, 0, columns, rows) }
+}
+
+// A picture of 64 by 64.
+fn with_rectangle<T: Copy>(area: Area, inside: T, outside: T) -> List<T> {
+  List.filled_by(64 * 64, at => if is_in(area, at % 64, at / 64) { inside } else { outside })
+}
+
+const middle = rectangle(16, 16, 32, 32)
+const all_mint = List.filled(64 * 64, mint)
+
+fn keyer_for_square(side: i32, settings: Settings = default_settings()) -> Keyer {
+  Keyer.new(List.filled(side * side, wall), side, side, side, settings)
+}
+
+data Output { frame: List<Pixel>, similar: List<u8>, found: List<Area> }
+
+// Keys a square frame in front of the wall, by the simplest call that takes what's given. The marks
+// start as 9, so each 0 or 255 was written.
+fn keyed_square(
+  seen: [Pixel],
+  settings: Settings = default_settings(),
+  protected: Area = rectangle(0, 0, 0, 0),
+  swatches: [Swatch] = [],
+  window: Area? = none,
+) -> Output {
+  side = i32(seen.size.isqrt())
+  keyer = keyer_for_square(side, settings)
+  mask =
+    List.filled_by(seen.size, at => u8(if is_in(protected, at % side, at / side) { 1 } else { 0 }))
+  var frame = copy seen, similar = List.filled(seen.size, u8(9))
+  found = if window is some(area) {
+    keyer.key_frame_in_window(edit frame, side, mask, edit similar, area, swatches)
+  } else if swatches.is_empty() {
+    keyer.key_frame(edit frame, side, mask, edit similar)
+  } else {
+    keyer.key_frame_with_swatches(edit frame, side, mask, edit similar, swatches)
+  }
+
+  Output { frame, similar, found }
+}
+
+// The same in these strips, each from its top row up to its bottom one.
+fn keyed_in_strips(seen: [Pixel], strips: [(Int, Int)], swatches: [Swatch] = []) -> Output {
+  side = i32(seen.size.isqrt())
+  keyer = keyer_for_square(side)
+  var frame = copy seen, similar = List.filled(seen.size, u8(9))
+  for (top, bottom) in strips {
+    edit strip = frame[top * side..bottom * side]
+    edit marks = similar[top * side..bottom * side]
+    (rows, mask) = (i32(bottom - top), List.filled(strip.size, u8(0)))
+    if swatches.is_empty() {
+      keyer.key_strip(i32(top), rows, edit strip, side, mask, edit marks)
+    } else {
+      keyer.key_strip_with_swatches(i32(top), rows, edit strip, side, mask, edit marks, swatches)
+    }
+  }
+
+  Output { frame, similar, found: keyer.find_areas(similar) }
+}
+
+// What one pixel becomes by itself, with swatches of these colors, and its mark.
+fn keyed_alone(
+  seen: Pixel,
+  colors: [Pixel] = [],
+  behind: Pixel = wall,
+  protection: u8 = 0,
+) -> (Pixel, u8) {
+  keyer = Keyer.new([behind], 1, 1, 1, Settings {})
+  swatches = colors.map(everywhere)
+  var frame = [seen], similar = [u8(9)]
+  keyer.key_strip_with_swatches(0, 1, edit frame, 1, [protection], edit similar, swatches)
+  (frame[0], similar[0])
 }
 
 test "a later frame of the empty set vanishes" (seed: u32) {
@@ -160,80 +249,54 @@ test "a green product is reported until it's protected" {
 
   var bare = copy seen
   expect keyer.key_frame(edit bare, width, filled_mask(0), edit similar)
-    == [Area { left: 16, top: 0, width: 16, height: 16 }]
+    == [rectangle(16, 0, 16, 16)]
   expect keyer.key_frame(edit seen, width, mask, edit similar) == []
   for at, color in seen {
     expect color == if mask[at] == 1 { scarf } else { pixel.transparent }
   }
 }
 
-fn is_in_square(at: Int) -> Bool { 16 <= at % 64 < 48 and 16 <= at / 64 < 48 }
-
-// A picture of 64 by 64, with a square of 32 by 32 in its middle.
-fn with_square<T: Copy>(inside: T, outside: T) -> List<T> {
-  List.filled_by(64 * 64, at => if is_in_square(at) { inside } else { outside })
-}
-
-const square = Area { left: 16, top: 16, width: 32, height: 32 }
-
-fn keyer_for_square(settings: Settings) -> Keyer {
-  Keyer.new(with_square(wall, wall), 64, 64, 64, settings)
-}
-
-const olive = rgb(107, 142, 35)
-const pale_cloths = [(mint, rgba(170, 170, 170, 193)), (olive, rgba(95, 90, 18, 181))]
+const pale_cloths = [(mint, faded_mint), (olive, faded_olive)]
 
 test "pale green cloth fades, and is reported" {
   (cloth, faded) = each(pale_cloths)
-  keyer = keyer_for_square(default_settings())
-  var frame = with_square(cloth, wall), similar = [u8(9); 4096]
-  expect keyer.key_frame(edit frame, 64, [0; 4096], edit similar) == [square]
-  expect frame == with_square(faded, pixel.transparent) and similar == with_square(u8(255), 0)
+  out = keyed_square(with_rectangle(middle, cloth, wall))
+  expect out.frame == with_rectangle(middle, faded, pixel.transparent)
+  expect out.similar == with_rectangle(middle, u8(255), 0) and out.found == [middle]
 }
 
 test "with a similar_share of 85, pale green cloth fades with no report" {
   (cloth, faded) = each(pale_cloths)
-  keyer = keyer_for_square(Settings { similar_share: 85 })
-  var frame = with_square(cloth, wall), similar = [u8(9); 4096]
-  expect keyer.key_frame(edit frame, 64, [0; 4096], edit similar) == []
-  expect frame == with_square(faded, pixel.transparent) and similar == [0; 4096]
+  out = keyed_square(with_rectangle(middle, cloth, wall), Settings { similar_share: 85 })
+  expect out.frame == with_rectangle(middle, faded, pixel.transparent)
+  expect out.similar == [0; 4096] and out.found == []
 }
 
 test "pale green cloth that's protected keeps its color, with no report" {
   cloth = each(mint, olive)
-  keyer = keyer_for_square(default_settings())
-  var frame = with_square(cloth, wall), similar = [u8(9); 4096]
-  expect keyer.key_frame(edit frame, 64, with_square(u8(1), 0), edit similar) == []
-  expect frame == with_square(cloth, pixel.transparent) and similar == [0; 4096]
+  out = keyed_square(with_rectangle(middle, cloth, wall), protected: middle)
+  expect out.frame == with_rectangle(middle, cloth, pixel.transparent)
+  expect out.similar == [0; 4096] and out.found == []
 }
+
+const pattern_green = rgb(30, 140, 70)
+const white_cloth = rgb(228, 228, 228)
 
 // A white shirt with green stripes, which take up some of every 8 rows.
 fn striped_square(green_rows: Int) -> List<Pixel> {
   List.filled_by(64 * 64, at => {
-    if not is_in_square(at) { return wall }
-    if at / 64 % 8 < green_rows { rgb(30, 140, 70) } else { rgb(228, 228, 228) }
+    if not is_in(middle, at % 64, at / 64) { return wall }
+    if at / 64 % 8 < green_rows { pattern_green } else { white_cloth }
   })
 }
 
 test "a shirt is reported if a quarter of it is green stripes, whole or in strips" {
   (green_rows, reported) = each((4, true), (2, true), (1, false))
-  expected: List<Area> = if reported { [square] } else { [] }
-  keyer = keyer_for_square(default_settings())
-  var frame = striped_square(green_rows), similar = [u8(9); 4096]
-  expect keyer.key_frame(edit frame, 64, [0; 4096], edit similar) == expected
-
-  frame = striped_square(green_rows)
-  similar.fill(9)
-  for top in 0..64 by 4 {
-    (from, to) = (top * 64, (top + 4) * 64)
-    keyer.key_strip(i32(top), 4, edit frame[from..to], 64, [0; 256], edit similar[from..to])
-  }
-
-  expect keyer.find_areas(similar) == expected
+  expected: List<Area> = if reported { [middle] } else { [] }
+  shirt = striped_square(green_rows)
+  expect keyed_square(shirt).found == expected
+  expect keyed_in_strips(shirt, List.filled_by(16, i => (4 * i, 4 * i + 4))).found == expected
 }
-
-const check_green = rgb(30, 140, 70)
-const white_cloth = rgb(228, 228, 228)
 
 // A picture of 48 by 48, with a check of `size` in every `period`, moved up and left by `shift`.
 fn with_checks<T: Copy>(size: Int, period: Int, shift: Int, inside: T, outside: T) -> List<T> {
@@ -243,29 +306,22 @@ fn with_checks<T: Copy>(size: Int, period: Int, shift: Int, inside: T, outside: 
   })
 }
 
-// Keys a frame of 48 by 48 in front of the wall, with this byte all over its mask.
-fn keyed_cloth(cloth: [Pixel], protection: u8) -> (List<Pixel>, List<u8>, List<Area>) {
-  keyer = Keyer.new(List.filled(48 * 48, wall), 48, 48, 48, default_settings())
-  var frame = copy cloth, similar = List.filled(48 * 48, u8(9))
-  found = keyer.key_frame(edit frame, 48, List.filled(48 * 48, protection), edit similar)
-  (frame, similar, found)
-}
-
 test "green checks and dots become marked holes with no area, until they're protected" {
   (size, period, marked) = each((3, 6, 576), (5, 16, 225))
-  cloth = with_checks(size, period, 0, check_green, white_cloth)
-  (frame, similar, found) = keyed_cloth(cloth, 0)
-  expect frame == with_checks(size, period, 0, rgba(7, 35, 35, 107), white_cloth)
-  expect similar == with_checks(size, period, 0, u8(255), 0)
-  expect similar.count(byte => byte == 255) == marked and found == []
+  cloth = with_checks(size, period, 0, pattern_green, white_cloth)
+  out = keyed_square(cloth)
+  expect out.frame == with_checks(size, period, 0, rgba(7, 35, 35, 107), white_cloth)
+  expect out.similar == with_checks(size, period, 0, u8(255), 0)
+  expect out.similar.count(byte => byte == 255) == marked and out.found == []
 
-  expect keyed_cloth(cloth, 1) == (cloth, List.filled(48 * 48, u8(0)), List<Area>())
+  expect keyed_square(cloth, protected: rectangle(0, 0, 48, 48))
+    == Output { frame: cloth, similar: List.filled(48 * 48, u8(0)), found: [] }
 }
 
 test "the same checks are reported in one place and not in another" {
   (shift, area_count) = each((0, 9), (3, 0))
-  (_, similar, found) = keyed_cloth(with_checks(8, 16, shift, check_green, white_cloth), 0)
-  expect similar == with_checks(8, 16, shift, u8(255), 0) and found.size == area_count
+  out = keyed_square(with_checks(8, 16, shift, pattern_green, white_cloth))
+  expect out.similar == with_checks(8, 16, shift, u8(255), 0) and out.found.size == area_count
 }
 
 test "a frame's padding is left alone" {
@@ -308,82 +364,42 @@ test "a strip with the wrong sizes is refused, and nothing changes" {
 
 test "mint cloth and its folds keep their color with a swatch, and aren't reported" {
   fold = rgb(144, 172, 148)
-  cloth = List.filled_by(64 * 64, at => if at % 2 == 0 { mint } else { fold })
-  var frame = List.filled_by(64 * 64, at => if is_in_square(at) { cloth[at] } else { wall })
-  var similar = [u8(9); 4096]
-  keyer = keyer_for_square(default_settings())
-  expect keyer.key_frame_with_swatches(edit frame, 64, [0; 4096], edit similar, [everywhere(mint)])
-    == []
-  expect similar == [0; 4096]
-  for at, color in frame {
-    expect color == if is_in_square(at) { cloth[at] } else { pixel.transparent }
-  }
-}
+  seen = List.filled_by(64 * 64, at => {
+    if not is_in(middle, at % 64, at / 64) { return wall }
+    if at % 2 == 0 { mint } else { fold }
+  })
 
-// Keys the mint square in these strips, each from its top row up to its bottom one.
-fn keyed_square(strips: [(Int, Int)], swatches: [Swatch]) -> (List<Pixel>, List<u8>) {
-  keyer = keyer_for_square(default_settings())
-  var frame = with_square(mint, wall), similar = List.filled(4096, u8(9))
-  for (top, bottom) in strips {
-    (from, to) = (top * 64, bottom * 64)
-    mask = List.filled(to - from, u8(0))
-    keyer.key_strip_with_swatches(
-      i32(top),
-      i32(bottom - top),
-      edit frame[from..to],
-      64,
-      mask,
-      edit similar[from..to],
-      swatches,
-    )
-  }
-
-  (frame, similar)
+  out = keyed_square(seen, swatches: [everywhere(mint)])
+  expect out.frame == seen.map(color => if color == wall { pixel.transparent } else { color })
+  expect out.similar == [0; 4096] and out.found == []
 }
 
 test "a swatch's rectangle is in the whole frame's coordinates, even for a strip" {
-  corner = Swatch { color: mint, area: Area { left: -8, top: 0, width: 40, height: 32 } }
-  (frame, similar) = keyed_square([(0, 64)], [corner])
-  expect frame[31 * 64 + 31] == mint and similar[31 * 64 + 31] == 0
+  seen = with_rectangle(middle, mint, wall)
+  corner = Swatch { color: mint, area: rectangle(-8, 0, 40, 32) }
+  out = keyed_in_strips(seen, [(0, 64)], [corner])
+  expect out.frame[31 * 64 + 31] == mint and out.similar[31 * 64 + 31] == 0
   for at in [31 * 64 + 32, 32 * 64 + 31] {
-    expect frame[at] == rgba(170, 170, 170, 193) and similar[at] == 255
+    expect out.frame[at] == faded_mint and out.similar[at] == 255
   }
 
-  expect keyed_square([(20, 64), (0, 20)], [corner]) == (frame, similar)
+  expect keyed_in_strips(seen, [(20, 64), (0, 20)], [corner]) == out
 }
 
 test "a swatch that's outside the frame changes nothing" {
-  area = Area { left: 64, top: 0, width: 2147483647, height: 64 }
-  expect keyed_square([(0, 64)], [Swatch { color: mint, area }]) == keyed_square([(0, 64)], [])
-}
-
-// What one pixel becomes by itself, with swatches of these colors.
-fn keyed_alone(seen: Pixel, behind: Pixel, protection: u8, colors: [Pixel]) -> (Pixel, u8) {
-  var frame = [seen], similar = [u8(9)]
-  keyer = Keyer.new([behind], 1, 1, 1, Settings {})
-  keyer.key_strip_with_swatches(
-    0,
-    1,
-    edit frame,
-    1,
-    [protection],
-    edit similar,
-    colors.map(everywhere),
-  )
-  (frame[0], similar[0])
+  seen = with_rectangle(middle, mint, wall)
+  outside = Swatch { color: mint, area: rectangle(64, 0, 2147483647, 64) }
+  expect keyed_in_strips(seen, [(0, 64)], [outside]) == keyed_in_strips(seen, [(0, 64)])
 }
 
 test "in a wide frame, each pixel gets just the swatches that cover it, in any order" (seed: u32) {
   var rng = random.new(seed)
   wide = block_size + rng.below(block_size)
   var swatches = List.filled_by(rng.below(9), _ => {
-    (left, top) = (i32(rng.below(wide + 40) - 40), i32(rng.below(3) - 1))
-    area = Area { left, top, width: i32(1 + rng.below(wide)), height: i32(1 + rng.below(2)) }
-    Swatch { color: any_color(edit rng), area }
+    Swatch { area: any_rectangle(wide, 2, edit rng), color: any_color(edit rng) }
   })
 
-  // The two walls are too unlike to be averaged together.
-  plate = List.filled_by(2 * wide, _ => if rng.below(2) == 0 { wall } else { rgb(20, 120, 30) })
+  plate = patchy_plate(2 * wide, edit rng)
   seen = plate.map(_ => (rng.choice(swatches) else everywhere(mint)).color)
   mask = plate.map(_ => u8(rng.below(4) / 3))
   var frame = copy seen, similar = List.filled(2 * wide, u8(9))
@@ -392,13 +408,9 @@ test "in a wide frame, each pixel gets just the swatches that cover it, in any o
 
   rng.shuffle(edit swatches)
   for at in 0..frame.size {
-    over_it = swatches.filter(swatch => {
-      0 <= at % wide - swatch.area.left < swatch.area.width
-        and 0 <= at / wide - swatch.area.top < swatch.area.height
-    })
-
+    over_it = swatches.filter(swatch => is_in(swatch.area, at % wide, at / wide))
     expect (frame[at], similar[at])
-      == keyed_alone(seen[at], plate[at], mask[at], over_it.map(swatch => swatch.color))
+      == keyed_alone(seen[at], over_it.map(swatch => swatch.color), plate[at], mask[at])
   }
 }
 
@@ -406,45 +418,41 @@ test "dark green and teal cloth change color with no mark, until they have a swa
   bottle_green = (rgb(20, 45, 30), rgb(15, 23, 23))
   teal = (rgb(0, 150, 136), rgb(0, 129, 129))
   (cloth, changed) = each(bottle_green, teal)
-  expect keyed_alone(cloth, wall, 0, []) == (changed, 0)
-  expect keyed_alone(cloth, wall, 0, [cloth]) == (cloth, 0)
+  expect keyed_alone(cloth) == (changed, 0)
+  expect keyed_alone(cloth, [cloth]) == (cloth, 0)
 }
 
 test "the very darkest green is too green for a swatch, and has to be protected" {
   cloth = rgb(10, 25, 10)
-  expect keyed_alone(cloth, wall, 0, [cloth]) == (rgb(5, 3, 3), 0)
-  expect keyed_alone(cloth, wall, 1, []) == (cloth, 0)
+  expect keyed_alone(cloth, [cloth]) == (rgb(5, 3, 3), 0)
+  expect keyed_alone(cloth, protection: 1) == (cloth, 0)
 }
 
 test "a red swatch turns skin and hair red and see-through, until the skin has a swatch too" {
   skin = rgb(198, 134, 96)
   hair = rgb(60, 40, 30)
   (seen, spoiled) = each((skin, rgba(176, 33, 62, 176)), (hair, rgba(53, 10, 20, 233)))
-  expect keyed_alone(seen, wall, 0, [red_cloth]) == (spoiled, 255)
-  expect keyed_alone(seen, wall, 0, [red_cloth, skin]) == (seen, 0)
+  expect keyed_alone(seen, [red_cloth]) == (spoiled, 255)
+  expect keyed_alone(seen, [red_cloth, skin]) == (seen, 0)
 }
 
 test "a skin swatch turns khaki brown with no mark, until the khaki has a swatch too" {
   skin = rgb(224, 172, 140)
   khaki = rgb(120, 110, 80)
-  expect keyed_alone(khaki, wall, 0, [skin]) == (rgb(115, 89, 73), 0)
-  expect keyed_alone(khaki, wall, 0, [skin, khaki]) == (khaki, 0)
+  expect keyed_alone(khaki, [skin]) == (rgb(115, 89, 73), 0)
+  expect keyed_alone(khaki, [skin, khaki]) == (khaki, 0)
 }
 
 test "eight swatches are accepted, and the last one counts" {
-  expect keyed_alone(mint, wall, 0, List.filled(7, red_cloth) + [mint]) == (mint, 0)
-}
-
-fn sized(columns: i32, rows: i32) -> Swatch {
-  Swatch { color: mint, area: Area { left: 0, top: 0, width: columns, height: rows } }
+  expect keyed_alone(mint, List.filled(7, red_cloth) + [mint]) == (mint, 0)
 }
 
 test "nine swatches are refused, as is an empty one, and nothing changes" {
   (swatches, problem) = each(
-    (List.filled(9, sized(1, 1)), Problem.too_many_swatches),
-    (List.filled(1, sized(0, 1)), Problem.empty_swatch),
-    (List.filled(1, sized(1, -1)), Problem.empty_swatch),
-    (List.filled(7, sized(1, 1)) + [sized(1, 0)], Problem.empty_swatch),
+    (List.filled(9, mint_swatch(1, 1)), Problem.too_many_swatches),
+    (List.filled(1, mint_swatch(0, 1)), Problem.empty_swatch),
+    (List.filled(1, mint_swatch(1, -1)), Problem.empty_swatch),
+    (List.filled(7, mint_swatch(1, 1)) + [mint_swatch(1, 0)], Problem.empty_swatch),
   )
 
   keyer = Keyer.new([wall], 1, 1, 1, Settings {})
@@ -465,31 +473,8 @@ test "nine swatches are refused, as is an empty one, and nothing changes" {
   expect frame == [wall] and similar == [9]
 }
 
-// Keys a frame of 64 by 64 that's all one color. Its marks start as 255, so each 0 was written.
-fn keyed_through(
-  window: Area,
-  color: Pixel,
-  swatches: [Swatch],
-) -> (List<Pixel>, List<u8>, List<Area>) {
-  keyer = keyer_for_square(default_settings())
-  var frame = List.filled(4096, color), similar = List.filled(4096, u8(255))
-  found = keyer.key_frame_in_window(edit frame, 64, [0; 4096], edit similar, window, swatches)
-  (frame, similar, found)
-}
-
-fn is_in(window: Area, x: Int, y: Int) -> Bool {
-  0 <= x - window.left < window.width and 0 <= y - window.top < window.height
-}
-
-// A picture of 64 by 64.
-fn with_window<T: Copy>(window: Area, inside: T, outside: T) -> List<T> {
-  List.filled_by(4096, at => if is_in(window, at % 64, at / 64) { inside } else { outside })
-}
-
-const faded_mint = rgba(170, 170, 170, 193)
-
 test "red cloth is cleared outside a window, and is back in the next frame that has none" {
-  keyer = keyer_for_square(default_settings())
+  keyer = keyer_for_square(64)
   var frame = List.filled(4096, red_cloth), similar = [u8(9); 4096]
   window = rectangle(16, 8, 32, 40)
   expect keyer.key_frame_in_window(edit frame, 64, [0; 4096], edit similar, window, []) == []
@@ -506,25 +491,25 @@ test "red cloth is cleared outside a window, and is back in the next frame that 
 
 test "only what's inside a window is marked, though its area may reach past it" {
   (window, marked, areas_found) = each(
-    (rectangle(19, 16, 26, 32), 832, List.filled(1, square)),
+    (rectangle(19, 16, 26, 32), 832, List.filled(1, middle)),
     (rectangle(20, 16, 8, 32), 256, List<Area>()),
   )
 
-  (frame, similar, found) = keyed_through(window, mint, [])
-  expect frame == with_window(window, faded_mint, pixel.transparent)
-  expect similar == with_window(window, u8(255), 0) and similar.count(byte => byte == 255) == marked
-  expect found == areas_found
+  out = keyed_square(all_mint, window: window)
+  expect out.frame == with_rectangle(window, faded_mint, pixel.transparent)
+  expect out.similar == with_rectangle(window, u8(255), 0)
+  expect out.similar.count(byte => byte == 255) == marked and out.found == areas_found
 }
 
 test "a swatch's own color is cleared outside a window" {
-  (frame, similar, found) = keyed_through(rectangle(0, 0, 32, 64), mint, [sized(64, 64)])
-  expect frame[31] == mint and frame[32] == pixel.transparent
-  expect similar == [0; 4096] and found == []
+  out = keyed_square(all_mint, swatches: [mint_swatch(64, 64)], window: rectangle(0, 0, 32, 64))
+  expect out.frame[31] == mint and out.frame[32] == pixel.transparent
+  expect out.similar == [0; 4096] and out.found == []
 }
 
 test "a window is in the whole frame's coordinates, even for a strip with padding" {
   window = rectangle(19, 16, 26, 32)
-  keyer = keyer_for_square(default_settings())
+  keyer = keyer_for_square(64)
   var frame = List.filled(64 * 70, mint), similar = List.filled(4096, u8(255))
   for (top, bottom) in [(48, 64), (20, 48), (0, 20)] {
     keyer.key_strip_in_window(
@@ -539,39 +524,32 @@ test "a window is in the whole frame's coordinates, even for a strip with paddin
     )
   }
 
-  (whole, whole_similar, _) = keyed_through(window, mint, [])
-  expect similar == whole_similar
+  whole = keyed_square(all_mint, window: window)
+  expect similar == whole.similar
   for at, color in frame {
-    expect color == if at % 70 < 64 { whole[at / 70 * 64 + at % 70] } else { mint }
+    expect color == if at % 70 < 64 { whole.frame[at / 70 * 64 + at % 70] } else { mint }
   }
 }
 
 test "a window that covers the frame changes nothing" {
-  var frame = List.filled(4096, mint), similar = List.filled(4096, u8(9))
-  found = keyer_for_square(default_settings()).key_frame(edit frame, 64, [0; 4096], edit similar)
-  expect keyed_through(rectangle(-8, -8, 2147483647, 2147483647), mint, [])
-    == (frame, similar, found)
+  window = rectangle(-8, -8, 2147483647, 2147483647)
+  expect keyed_square(all_mint, window: window) == keyed_square(all_mint)
 }
 
 test "a window that misses the frame clears all of it" {
-  window = rectangle(each(64, -2147483648), 0, 2147483647, 64)
-  (frame, similar, found) = keyed_through(window, mint, [])
-  expect frame == List.filled(4096, pixel.transparent) and similar == [0; 4096] and found == []
+  out = keyed_square(all_mint, window: rectangle(each(64, -2147483648), 0, 2147483647, 64))
+  expect out.frame == List.filled(4096, pixel.transparent)
+  expect out.similar == [0; 4096] and out.found == []
 }
 
 test "a protected pixel stays opaque outside a window" {
   cloth = each(red_cloth, mint, wall)
   window = each(rectangle(0, 0, 32, 32), rectangle(30, 30, 4, 4), rectangle(64, 64, 1, 1))
-  keyer = keyer_for_square(default_settings())
-  var frame = with_square(Pixel { ..cloth, alpha: 7 }, wall), similar = [u8(9); 4096]
-  mask = with_square(u8(1), 0)
+  keyer = keyer_for_square(64)
+  var frame = with_rectangle(middle, Pixel { ..cloth, alpha: 7 }, wall), similar = [u8(9); 4096]
+  mask = with_rectangle(middle, u8(1), 0)
   expect keyer.key_frame_in_window(edit frame, 64, mask, edit similar, window, []) == []
-  expect frame == with_square(cloth, pixel.transparent) and similar == [0; 4096]
-}
-
-fn any_rectangle(columns: Int, rows: Int, edit rng: Rng) -> Area {
-  (left, top) = (rng.below(columns + 40) - 40, rng.below(rows + 1) - 1)
-  rectangle(i32(left), i32(top), i32(1 + rng.below(columns)), i32(1 + rng.below(rows)))
+  expect frame == with_rectangle(middle, cloth, pixel.transparent) and similar == [0; 4096]
 }
 
 test "a window leaves what's inside it as it was, with any swatches, mask and settings" (
@@ -585,7 +563,7 @@ test "a window leaves what's inside it as it was, with any swatches, mask and se
     Swatch { color: any_color(edit rng), area: any_rectangle(wide, 3, edit rng) }
   })
 
-  plate = List.filled_by(3 * wide, _ => if rng.below(2) == 0 { wall } else { rgb(20, 120, 30) })
+  plate = patchy_plate(3 * wide, edit rng)
   cloth = plate.map(_ => (rng.choice(swatches) else everywhere(mint)).color)
   seen = with_confetti(cloth, edit rng)
   mask = plate.map(_ => u8(rng.below(4) / 3))
@@ -613,8 +591,8 @@ test "an empty window is refused, as is a good one with nine swatches, and nothi
     (rectangle(16, 8, 32, 40), 9, Problem.too_many_swatches),
   )
 
-  swatches = List.filled(count, sized(1, 1))
-  keyer = keyer_for_square(default_settings())
+  swatches = List.filled(count, mint_swatch(1, 1))
+  keyer = keyer_for_square(64)
   var frame = List.filled(4096, mint), similar = [u8(9); 4096], problems = List<Problem>()
   _ = keyer.key_frame_in_window(edit frame, 64, [0; 4096], edit similar, window, swatches) catch e {
     problems.push(e)
