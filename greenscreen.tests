@@ -1,7 +1,7 @@
 import random { Rng }
 import ./helpers {
-  any_color, everywhere, faded_mint, faded_olive, is_in, mint, olive, rectangle, red_cloth, rgb,
-  rgba, wall,
+  any_color, everywhere, faded_mint, faded_olive, gray_floor, is_in, mint, olive, rectangle,
+  red_cloth, rgb, rgba, wall,
 }
 
 // A set whose light falls off to the left and the top, with a seam and a gray floor.
@@ -116,8 +116,9 @@ fn keyed_alone(
   colors: [Pixel] = [],
   behind: Pixel = wall,
   protection: u8 = 0,
+  settings: Settings = default_settings(),
 ) -> (Pixel, u8) {
-  keyer = Keyer.new([behind], 1, 1, 1, Settings {})
+  keyer = Keyer.new([behind], 1, 1, 1, settings)
   swatches = colors.map(everywhere)
   var frame = [seen], similar = [u8(9)]
   keyer.key_strip_with_swatches(0, 1, edit frame, 1, [protection], edit similar, swatches)
@@ -333,6 +334,15 @@ test "a frame's padding is left alone" {
   }
 }
 
+test "the plate and a frame may have different strides" {
+  plate = [wall, wall, red_cloth, red_cloth, gray_floor, gray_floor]
+  keyer = Keyer.new(plate, 2, 2, 4, Settings {})
+  var frame = [wall, mint, wall, gray_floor, mint], similar = [u8(9); 4]
+  expect keyer.key_frame(edit frame, 3, [0; 4], edit similar) == []
+  expect frame == [pixel.transparent, faded_mint, wall, pixel.transparent, rgb(180, 185, 185)]
+  expect similar == [0, 255, 0, 0]
+}
+
 test "a plate with the wrong sizes is refused" {
   plate = List.filled(6, wall)
   largest = i32.max_value()
@@ -414,6 +424,37 @@ test "in a wide frame, each pixel gets just the swatches that cover it, in any o
   }
 }
 
+test "a gray floor is marked if its light changes a little, and goes on air if it changes by 15%" {
+  expect keyed_alone(rgb(108, 108, 108), behind: gray_floor) == (rgba(18, 18, 18, 64), 255)
+
+  relit = each(rgb(102, 102, 102), rgb(138, 138, 138))
+  expect keyed_alone(relit, behind: gray_floor) == (relit, 0)
+}
+
+test "a shadow on the wall is see-through black, and marked" {
+  expect keyed_alone(rgb(32, 144, 48)) == (rgba(0, 0, 0, 51), 255)
+}
+
+test "a white veil that's seen through gamma comes out solid, with no mark" {
+  expect keyed_alone(rgb(205, 219, 206)) == (rgb(201, 200, 200), 0)
+}
+
+test "spill makes a hole in front of a dim wall, until the shares are raised" {
+  (spilled, gray, dim_wall) = (rgb(153, 165, 155), rgb(150, 150, 150), rgb(13, 60, 20))
+  expect keyed_alone(spilled) == (gray, 0)
+  expect keyed_alone(spilled, behind: dim_wall) == (rgba(150, 150, 150, 193), 255)
+
+  one_raised = Settings { spill_share: 64 }
+  both_raised = Settings { spill_share: 64, similar_share: 65 }
+  expect keyed_alone(spilled, behind: dim_wall, settings: one_raised) == (gray, 255)
+  expect keyed_alone(spilled, behind: dim_wall, settings: both_raised) == (gray, 0)
+}
+
+test "lowering spill_share alone leaves fading unmarked" {
+  expect keyed_alone(rgb(100, 115, 100), settings: Settings { spill_share: 0 })
+    == (rgba(95, 93, 93, 224), 0)
+}
+
 test "dark green and teal cloth change color with no mark, until they have a swatch" {
   bottle_green = (rgb(20, 45, 30), rgb(15, 23, 23))
   teal = (rgb(0, 150, 136), rgb(0, 129, 129))
@@ -441,6 +482,12 @@ test "a skin swatch turns khaki brown with no mark, until the khaki has a swatch
   khaki = rgb(120, 110, 80)
   expect keyed_alone(khaki, [skin]) == (rgb(115, 89, 73), 0)
   expect keyed_alone(khaki, [skin, khaki]) == (khaki, 0)
+}
+
+test "a mint swatch turns a white veil into solid green, with no mark" {
+  veil = rgb(181, 216, 186)
+  expect keyed_alone(veil, [white_cloth]) == (rgba(171, 171, 171, 191), 255)
+  expect keyed_alone(veil, [white_cloth, mint]) == (rgb(181, 215, 186), 0)
 }
 
 test "eight swatches are accepted, and the last one counts" {
@@ -552,6 +599,15 @@ test "a protected pixel stays opaque outside a window" {
   expect frame == with_rectangle(middle, cloth, pixel.transparent) and similar == [0; 4096]
 }
 
+test "a similar_share of 0 marks nothing that matches, is protected or is outside a window" {
+  keyer = Keyer.new([wall; 4], 4, 1, 4, Settings { similar_share: 0 })
+  var frame = [red_cloth, wall, red_cloth, red_cloth], similar = [u8(9); 4]
+  window = rectangle(0, 0, 3, 1)
+  expect keyer.key_frame_in_window(edit frame, 4, [0, 0, 1, 0], edit similar, window, []) == []
+  expect frame == [red_cloth, pixel.transparent, red_cloth, pixel.transparent]
+  expect similar == [255, 0, 0, 0]
+}
+
 test "a window leaves what's inside it as it was, with any swatches, mask and settings" (
   seed: u32,
   settings: Settings,
@@ -618,4 +674,47 @@ test "an empty window is refused, as is a good one with nine swatches, and nothi
 
   expect problems == [problem; 3]
   expect frame == List.filled(4096, mint) and similar == [9; 4096]
+}
+
+test "a call with every fault is refused for each in turn, and accepted once all are mended" {
+  in_order: List<Problem> = [
+    :strip_outside_frame,
+    :short_stride,
+    :wrong_frame_size,
+    :wrong_mask_size,
+    :wrong_similar_size,
+    :too_many_swatches,
+    :empty_swatch,
+    :empty_window,
+  ]
+
+  mended = each(0..=8)
+  top = i32(if mended >= 1 { 0 } else { 1 })
+  stride = i32(if mended >= 2 { 3 } else { 2 })
+  var frame = List.filled(if mended >= 3 { 6 } else { 5 }, wall)
+  mask = List.filled(if mended >= 4 { 6 } else { 5 }, u8(0))
+  var similar = List.filled(if mended >= 5 { 6 } else { 5 }, u8(9))
+  swatch_count = if mended >= 6 { 1 } else { 9 }
+  swatch = Swatch { color: mint, area: rectangle(2, 1, if mended >= 7 { 1 } else { 0 }, 1) }
+  window = rectangle(0, 0, if mended >= 8 { 1 } else { 0 }, 1)
+
+  keyer = Keyer.new([wall; 6], 3, 2, 3, Settings {})
+  swatches = List.filled(swatch_count, swatch)
+  var refusal: Problem? = none
+  keyer.key_strip_in_window(
+    top,
+    2,
+    edit frame,
+    stride,
+    mask,
+    edit similar,
+    window,
+    swatches,
+  ) catch e {
+    refusal = e
+  }
+
+  expect refusal == in_order.get(mended)
+  (color, byte) = if refusal is none { (pixel.transparent, u8(0)) } else { (wall, u8(9)) }
+  expect frame == List.filled(frame.size, color) and similar == List.filled(similar.size, byte)
 }
