@@ -10,9 +10,7 @@ must not panic
 part proofs/areas
 
 import ./layout { Length }
-
-// A rectangle of the frame, in pixels.
-pub data Area { left: i32, top: i32, width: i32, height: i32 }
+import ./rectangles { Area }
 
 // An edge that's 3 pixels wide doesn't fill half of a tile, and a patch of 12 by 12 always does.
 const tile_size = 8

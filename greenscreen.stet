@@ -14,10 +14,11 @@ import ./backdrop
 import ./layout { Layout }
 import ./mixes { Fit, no_fit }
 import ./pixel { Keyed }
+import ./rectangles
 import ./swatches as swatching
 import ./window as windowing
 
-pub type Area = areas.Area
+pub type Area = rectangles.Area
 pub type Backdrop = pixel.Backdrop
 pub type Length = layout.Length
 pub type Pixel = pixel.Pixel
@@ -247,8 +248,8 @@ export fn Keyer.key_strip_in_window(
   if mask.size != shape.rows * @width { fail :wrong_mask_size }
   if similar.size != mask.size { fail :wrong_similar_size }
   if swatches.size > max_swatches { fail :too_many_swatches }
-  if swatches.any(swatch => swatch.area.width < 1 or swatch.area.height < 1) { fail :empty_swatch }
-  if window.width < 1 or window.height < 1 { fail :empty_window }
+  if swatches.any(swatch => rectangles.is_empty(swatch.area)) { fail :empty_swatch }
+  if rectangles.is_empty(window) { fail :empty_window }
 
   for y in 0..shape.rows {
     invariant every done in 0..y {
@@ -397,7 +398,7 @@ fn Keyer.key_row_in_window(
     row[x] == keyed.pixel and similar[x] == mark(keyed)
   }
 
-  (from, to) = windowing.columns_inside(window, y, @width)
+  (from, to) = rectangles.covered_part(window, 0, y, @width)
   if from > 0 {
     windowing.clear(edit row[..from], mask[..from], edit similar[..from])
   }
@@ -411,7 +412,7 @@ fn Keyer.key_row_in_window(
   edit marks = similar[from..to]
   colors = @colors[in_model + from..in_model + to]
   samples = @samples[in_model + from..in_model + to]
-  if swatches.any(swatch => swatch.has_row(y)) {
+  if swatches.any(swatch => rectangles.has_row(swatch.area, y)) {
     key_row_with_swatches(
       edit inside,
       colors,
@@ -585,6 +586,6 @@ spec fn Keyer.keyed_in_window(
 ) -> Keyed {
   require 0 <= x < @width, 0 <= y < @height
 
-  if swatching.covers(window, x, y) { return @keyed_at(color, x, y, protection, swatches) }
+  if rectangles.covers(window, x, y) { return @keyed_at(color, x, y, protection, swatches) }
   Keyed { pixel: windowing.cut_off(color, protection != 0), is_too_similar: false }
 }

@@ -1,6 +1,6 @@
 import random { Rng }
-import ./areas { Area }
 import ./pixel { Backdrop, Keyed, Pixel }
+import ./rectangles { Area }
 import ./swatches { Swatch }
 
 pub const wall = rgb(40, 180, 60)

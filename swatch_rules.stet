@@ -4,7 +4,8 @@
 
 import ./mixes { is_ignored, is_near_mix, no_fit }
 import ./pixel { Backdrop, Pixel, Settings, is_near, is_within, tint_of }
-import ./swatches { Swatch, best_fit, covers, keyed_at }
+import ./rectangles { covers }
+import ./swatches { Swatch, best_fit, keyed_at }
 
 // Whether a swatch covers this place, and isn't too green for the backdrop there.
 pub spec fn applies(swatch: Swatch, backdrop: Pixel, x: Int, y: Int) -> Bool {

@@ -5,18 +5,14 @@
 
 must not panic
 
-import ./areas { Area }
 import ./layout { Length }
 import ./mixes { Fit, better, fit_of, is_as_good, no_fit }
 import ./pixel { Backdrop, Keyed, Pixel, Settings, has_lost, is_near }
+import ./rectangles { Area, covered_part, covers }
 
 // `color` is from the product's brightest part, in the frame's channel order, and its alpha is
 // ignored. `area` is where it applies, in the whole frame's coordinates, and may reach outside it.
 pub data Swatch { color: Pixel, area: Area }
-
-pub spec fn covers(area: Area, x: Int, y: Int) -> Bool {
-  area.left <= x < area.left + area.width and area.top <= y < area.top + area.height
-}
 
 // The best of the fits of the swatches that cover this place.
 pub spec fn best_fit(
@@ -75,16 +71,12 @@ pub simd fn find_fits(
 
   fits.fill(no_fit)
   for swatch in swatches {
-    if not swatch.has_row(y) { continue }
-    from = max(swatch.area.left - left, 0)
-    to = min(Int(swatch.area.left) + swatch.area.width - left, seen.size)
+    (from, to) = covered_part(swatch.area, left, y, seen.size)
     for at in from..to {
       fits[at] = better(fits[at], fit_of(seen[at], swatch.color, colors[at], tolerance))
     }
   }
 }
-
-pub fn Swatch.has_row(self, y: Length) -> Bool { @area.top <= y < Int(@area.top) + @area.height }
 
 // What a pixel becomes, given its best fit.
 pub inline fn key(

@@ -1,24 +1,8 @@
 // Cuts a frame down to its window, by which the operator says which part of it is wanted.
-//
-// A window is a rectangle in the whole frame's coordinates, and may reach outside it.
 
 must not panic
 
-import ./areas { Area }
-import ./layout { Length }
 import ./pixel { Pixel, transparent }
-import ./swatches { covers }
-
-// The columns of row `y` that are inside the window, from the first up to but not including the
-// second. They're equal if there are none.
-pub fn columns_inside(window: Area, y: Length, width: Length) -> (Length, Length) {
-  claim result.0 <= result.1 <= width
-  claim every x in 0..width { (result.0 <= x < result.1) == covers(window, x, y) }
-
-  if not (window.top <= y < Int(window.top) + window.height) { return (0, 0) }
-  from = Int(window.left).clamp(0, width)
-  (from, (Int(window.left) + window.width).clamp(from, width))
-}
 
 // What a pixel outside the window becomes. Protection outranks the window.
 pub spec fn cut_off(seen: Pixel, is_protected: Bool) -> Pixel {
