@@ -12,11 +12,10 @@ must terminate
 import ./areas
 import ./backdrop
 import ./layout { Layout }
-import ./mixes { Fit, no_fit }
 import ./pixel { Keyed }
 import ./rectangles
+import ./row { mark }
 import ./swatches as swatching
-import ./window as windowing
 
 pub type Area = rectangles.Area
 pub type Backdrop = pixel.Backdrop
@@ -26,9 +25,6 @@ pub type Settings = pixel.Settings
 pub type Swatch = swatching.Swatch
 
 export const max_swatches = 8
-
-// A row that has swatches is keyed this many pixels at a time, so that their fits need no heap.
-const block_size = 256
 
 // Why a call was refused. A refused call changes nothing.
 pub table Problem     | message: Str {
@@ -53,7 +49,7 @@ pub type Keyer {
   pub readonly width: Length,
   pub readonly height: Length,
   pub readonly settings: Settings,
-  // These are each place's Backdrop. As one list of records, they'd stop `key_row` from being
+  // These are each place's Backdrop. As one list of records, they'd stop a row's loop from being
   // vectorized, and a frame would take four times as long.
   colors: List<Pixel>,
   samples: List<Pixel>,
@@ -267,13 +263,17 @@ export fn Keyer.key_strip_in_window(
 
     in_frame = y * shape.stride
     in_mask = y * @width
-    @key_row_in_window(
-      top + y,
+    in_model = (top + y) * @width
+    row.key_in_window(
       edit frame[in_frame..in_frame + @width],
+      @colors[in_model..in_model + @width],
+      @samples[in_model..in_model + @width],
       mask[in_mask..in_mask + @width],
       edit similar[in_mask..in_mask + @width],
+      @settings,
       window,
       swatches,
+      top + y,
     )
   }
 }
@@ -382,164 +382,6 @@ fn Keyer.whole_frame(self) -> Area {
   Area { left: 0, top: 0, width: i32(@width), height: i32(@height) }
 }
 
-// Keys the part of row `y` that's inside the window, and clears the rest.
-fn Keyer.key_row_in_window(
-  self,
-  y: Length,
-  edit row: [Pixel],
-  mask: [u8],
-  edit similar: [u8],
-  window: Area,
-  swatches: [Swatch],
-) {
-  require y < @height, row.size == @width, mask.size == @width, similar.size == @width
-  claim every x in 0..@width {
-    spec keyed = @keyed_in_window((old row)[x], x, y, mask[x], window, swatches)
-    row[x] == keyed.pixel and similar[x] == mark(keyed)
-  }
-
-  (from, to) = rectangles.covered_part(window, 0, y, @width)
-  if from > 0 {
-    windowing.clear(edit row[..from], mask[..from], edit similar[..from])
-  }
-
-  if to < @width {
-    windowing.clear(edit row[to..], mask[to..], edit similar[to..])
-  }
-
-  in_model = y * @width
-  edit inside = row[from..to]
-  edit marks = similar[from..to]
-  colors = @colors[in_model + from..in_model + to]
-  samples = @samples[in_model + from..in_model + to]
-  if swatches.any(swatch => rectangles.has_row(swatch.area, y)) {
-    key_row_with_swatches(
-      edit inside,
-      colors,
-      samples,
-      mask[from..to],
-      edit marks,
-      @settings,
-      swatches,
-      from,
-      y,
-    )
-  } else {
-    key_row(edit inside, colors, samples, mask[from..to], edit marks, @settings)
-  }
-}
-
-simd fn key_row(
-  edit row: [Pixel],
-  colors: [Pixel],
-  samples: [Pixel],
-  mask: [u8],
-  edit similar: [u8],
-  settings: Settings,
-) {
-  require colors.size == row.size, samples.size == row.size
-  require mask.size == row.size, similar.size == row.size
-  claim every x in 0..row.size {
-    spec behind = Backdrop { color: colors[x], sample: samples[x] }
-    spec keyed = pixel.key((old row)[x], behind, mask[x] != 0, settings)
-    row[x] == keyed.pixel and similar[x] == mark(keyed)
-  }
-
-  for x in 0..row.size {
-    behind = Backdrop { color: colors[x], sample: samples[x] }
-    keyed = pixel.key(row[x], behind, mask[x] != 0, settings)
-    row[x] = keyed.pixel
-    similar[x] = mark(keyed)
-  }
-}
-
-// Keys some pixels, which start at column `left` of row `y`.
-fn key_row_with_swatches(
-  edit row: [Pixel],
-  colors: [Pixel],
-  samples: [Pixel],
-  mask: [u8],
-  edit similar: [u8],
-  settings: Settings,
-  swatches: [Swatch],
-  left: Length,
-  y: Length,
-) {
-  require colors.size == row.size, samples.size == row.size
-  require mask.size == row.size, similar.size == row.size, left + row.size < 1 << 31
-  claim every x in 0..row.size {
-    spec behind = Backdrop { color: colors[x], sample: samples[x] }
-    spec keyed =
-      swatching.keyed_at((old row)[x], behind, mask[x] != 0, settings, swatches, left + x, y)
-    row[x] == keyed.pixel and similar[x] == mark(keyed)
-  }
-
-  var block = [no_fit; block_size]
-  var from = 0
-  while from < row.size {
-    invariant every x in from..row.size { row[x] == (old row)[x] }
-    invariant every x in 0..from {
-      spec behind = Backdrop { color: colors[x], sample: samples[x] }
-      spec keyed =
-        swatching.keyed_at((old row)[x], behind, mask[x] != 0, settings, swatches, left + x, y)
-      row[x] == keyed.pixel and similar[x] == mark(keyed)
-    }
-
-    to = min(from + block_size, row.size)
-    edit fits = block[..to - from]
-    swatching.find_fits(
-      row[from..to],
-      colors[from..to],
-      left + from,
-      y,
-      swatches,
-      settings.tolerance,
-      edit fits,
-    )
-    key_block(
-      edit row[from..to],
-      colors[from..to],
-      samples[from..to],
-      mask[from..to],
-      edit similar[from..to],
-      settings,
-      fits,
-    )
-    from = to
-  }
-}
-
-simd fn key_block(
-  edit block: [Pixel],
-  colors: [Pixel],
-  samples: [Pixel],
-  mask: [u8],
-  edit similar: [u8],
-  settings: Settings,
-  fits: [Fit],
-) {
-  require colors.size == block.size, samples.size == block.size, fits.size == block.size
-  require mask.size == block.size, similar.size == block.size
-  claim every x in 0..block.size {
-    spec behind = Backdrop { color: colors[x], sample: samples[x] }
-    spec keyed = swatching.key((old block)[x], behind, mask[x] != 0, settings, fits[x])
-    block[x] == keyed.pixel and similar[x] == mark(keyed)
-  }
-
-  for x in 0..block.size {
-    behind = Backdrop { color: colors[x], sample: samples[x] }
-    keyed = swatching.key(block[x], behind, mask[x] != 0, settings, fits[x])
-    block[x] = keyed.pixel
-    similar[x] = mark(keyed)
-  }
-}
-
-inline fn mark(keyed: Keyed) -> u8 {
-  claim result == if keyed.is_too_similar { 255 } else { 0 }
-
-  if keyed.is_too_similar { 255 } else { 0 }
-}
-
 // Whether a call accepts these swatches.
 pub spec fn are_allowed(swatches: [Swatch]) -> Bool {
   swatches.size <= 8
@@ -586,6 +428,5 @@ spec fn Keyer.keyed_in_window(
 ) -> Keyed {
   require 0 <= x < @width, 0 <= y < @height
 
-  if rectangles.covers(window, x, y) { return @keyed_at(color, x, y, protection, swatches) }
-  Keyed { pixel: windowing.cut_off(color, protection != 0), is_too_similar: false }
+  row.keyed_at(color, @backdrop_at(x, y), protection != 0, @settings, window, swatches, x, y)
 }

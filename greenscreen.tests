@@ -404,7 +404,7 @@ test "a swatch that's outside the frame changes nothing" {
 
 test "in a wide frame, each pixel gets just the swatches that cover it, in any order" (seed: u32) {
   var rng = random.new(seed)
-  wide = block_size + rng.below(block_size)
+  wide = row.block_size + rng.below(row.block_size)
   var swatches = List.filled_by(rng.below(9), _ => {
     Swatch { area: any_rectangle(wide, 2, edit rng), color: any_color(edit rng) }
   })
@@ -613,7 +613,7 @@ test "a window leaves what's inside it as it was, with any swatches, mask and se
   settings: Settings,
 ) {
   var rng = random.new(seed)
-  wide = block_size + rng.below(block_size)
+  wide = row.block_size + rng.below(row.block_size)
   window = any_rectangle(wide, 3, edit rng)
   swatches = List.filled_by(rng.below(4), _ => {
     Swatch { color: any_color(edit rng), area: any_rectangle(wide, 3, edit rng) }
