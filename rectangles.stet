@@ -26,6 +26,6 @@ pub fn covered_part(area: Area, left: Length, y: Length, size: Size) -> (Size, S
   claim every at in 0..size { (result.0 <= at < result.1) == covers(area, left + at, y) }
 
   if not has_row(area, y) { return (0, 0) }
-  from = (area.left - left).clamp(0, size)
-  (from, (area.left - left + area.width).clamp(from, size))
+  to = (area.left - left + area.width).clamp(0, size)
+  ((area.left - left).clamp(0, to), to)
 }
