@@ -117,32 +117,14 @@ export fn Keyer.key_strip(
   mask: [u8],
   edit similar: [u8],
 ) fails Problem {
-  claim succeeds
-    == (0 <= top
-      and 0 <= rows
-      and top + rows <= @height
-      and stride >= @width
-      and (if rows == 0 { 0 } else { (rows - 1) * stride + @width }) <= frame.size <= rows * stride
-      and mask.size == rows * @width
-      and similar.size == rows * @width)
-
+  claim succeeds == @accepts_strip(top, rows, frame, stride, mask, similar)
   claim never allocates
   claim if fails { frame == old frame and similar == old similar }
-
-  // What a pixel becomes depends on its own color, place and protection, and not on the strip.
   claim if succeeds {
-    every y in 0..rows {
-      every x in 0..@width {
-        spec keyed = @keyed_at((old frame)[y * stride + x], x, top + y, mask[y * @width + x], [])
-        frame[y * stride + x] == keyed.pixel and similar[y * @width + x] == mark(keyed)
-      }
-    }
+    @has_keyed(top, rows, old frame, frame, stride, mask, similar, none, [])
   }
 
-  // The padding is left alone.
-  claim if succeeds {
-    every at in 0..frame.size { at % stride < @width or frame[at] == (old frame)[at] }
-  }
+  claim if succeeds { @has_same_padding(old frame, frame, stride) }
 
   @key_strip_with_swatches(top, rows, edit frame, stride, mask, edit similar, [])
 }
@@ -161,33 +143,14 @@ export fn Keyer.key_strip_with_swatches(
   swatches: [Swatch],
 ) fails Problem {
   claim succeeds
-    == (0 <= top
-      and 0 <= rows
-      and top + rows <= @height
-      and stride >= @width
-      and (if rows == 0 { 0 } else { (rows - 1) * stride + @width }) <= frame.size <= rows * stride
-      and mask.size == rows * @width
-      and similar.size == rows * @width
-      and are_allowed(swatches))
-
+    == (@accepts_strip(top, rows, frame, stride, mask, similar) and are_allowed(swatches))
   claim never allocates
   claim if fails { frame == old frame and similar == old similar }
-
-  // What a pixel becomes depends on its own color, place and protection, and not on the strip.
   claim if succeeds {
-    every y in 0..rows {
-      every x in 0..@width {
-        spec keyed =
-          @keyed_at((old frame)[y * stride + x], x, top + y, mask[y * @width + x], swatches)
-        frame[y * stride + x] == keyed.pixel and similar[y * @width + x] == mark(keyed)
-      }
-    }
+    @has_keyed(top, rows, old frame, frame, stride, mask, similar, none, swatches)
   }
 
-  // The padding is left alone.
-  claim if succeeds {
-    every at in 0..frame.size { at % stride < @width or frame[at] == (old frame)[at] }
-  }
+  claim if succeeds { @has_same_padding(old frame, frame, stride) }
 
   @key_strip_in_window(top, rows, edit frame, stride, mask, edit similar, @whole_frame(), swatches)
 }
@@ -207,35 +170,16 @@ export fn Keyer.key_strip_in_window(
   swatches: [Swatch],
 ) fails Problem {
   claim succeeds
-    == (0 <= top
-      and 0 <= rows
-      and top + rows <= @height
-      and stride >= @width
-      and (if rows == 0 { 0 } else { (rows - 1) * stride + @width }) <= frame.size <= rows * stride
-      and mask.size == rows * @width
-      and similar.size == rows * @width
+    == (@accepts_strip(top, rows, frame, stride, mask, similar)
       and are_allowed(swatches)
-      and window.width >= 1
-      and window.height >= 1)
-
+      and has_pixels(window))
   claim never allocates
   claim if fails { frame == old frame and similar == old similar }
-
-  // What a pixel becomes depends on its own color, place and protection, and not on the strip.
   claim if succeeds {
-    every y in 0..rows {
-      every x in 0..@width {
-        spec seen = (old frame)[y * stride + x]
-        spec keyed = @keyed_in_window(seen, x, top + y, mask[y * @width + x], window, swatches)
-        frame[y * stride + x] == keyed.pixel and similar[y * @width + x] == mark(keyed)
-      }
-    }
+    @has_keyed(top, rows, old frame, frame, stride, mask, similar, window, swatches)
   }
 
-  // The padding is left alone.
-  claim if succeeds {
-    every at in 0..frame.size { at % stride < @width or frame[at] == (old frame)[at] }
-  }
+  claim if succeeds { @has_same_padding(old frame, frame, stride) }
 
   if top < 0 or rows < 0 or rows > @height - top { fail :strip_outside_frame }
   if stride < @width { fail :short_stride }
@@ -251,8 +195,7 @@ export fn Keyer.key_strip_in_window(
     invariant every done in 0..y {
       every x in 0..@width {
         spec seen = (old frame)[done * stride + x]
-        spec keyed =
-          @keyed_in_window(seen, x, top + done, mask[done * @width + x], window, swatches)
+        spec keyed = @keyed_at(seen, x, top + done, mask[done * @width + x], window, swatches)
         frame[done * stride + x] == keyed.pixel and similar[done * @width + x] == mark(keyed)
       }
     }
@@ -299,19 +242,10 @@ export fn Keyer.key_frame(
   mask: [u8],
   edit similar: [u8],
 ) -> List<Area> fails Problem {
-  claim succeeds
-    == (stride >= @width
-      and (@height - 1) * stride + @width <= frame.size <= @height * stride
-      and mask.size == @height * @width
-      and similar.size == @height * @width)
-
+  claim succeeds == @accepts_frame(frame, stride, mask, similar)
   claim if fails { frame == old frame and similar == old similar }
   claim if succeeds { areas.is_report(result, similar, @width, @height) }
-
-  // The padding is left alone.
-  claim if succeeds {
-    every at in 0..frame.size { at % stride < @width or frame[at] == (old frame)[at] }
-  }
+  claim if succeeds { @has_same_padding(old frame, frame, stride) }
 
   @key_frame_with_swatches(edit frame, stride, mask, edit similar, [])
 }
@@ -326,20 +260,10 @@ export fn Keyer.key_frame_with_swatches(
   edit similar: [u8],
   swatches: [Swatch],
 ) -> List<Area> fails Problem {
-  claim succeeds
-    == (stride >= @width
-      and (@height - 1) * stride + @width <= frame.size <= @height * stride
-      and mask.size == @height * @width
-      and similar.size == @height * @width
-      and are_allowed(swatches))
-
+  claim succeeds == (@accepts_frame(frame, stride, mask, similar) and are_allowed(swatches))
   claim if fails { frame == old frame and similar == old similar }
   claim if succeeds { areas.is_report(result, similar, @width, @height) }
-
-  // The padding is left alone.
-  claim if succeeds {
-    every at in 0..frame.size { at % stride < @width or frame[at] == (old frame)[at] }
-  }
+  claim if succeeds { @has_same_padding(old frame, frame, stride) }
 
   @key_frame_in_window(edit frame, stride, mask, edit similar, @whole_frame(), swatches)
 }
@@ -357,21 +281,12 @@ export fn Keyer.key_frame_in_window(
   swatches: [Swatch],
 ) -> List<Area> fails Problem {
   claim succeeds
-    == (stride >= @width
-      and (@height - 1) * stride + @width <= frame.size <= @height * stride
-      and mask.size == @height * @width
-      and similar.size == @height * @width
+    == (@accepts_frame(frame, stride, mask, similar)
       and are_allowed(swatches)
-      and window.width >= 1
-      and window.height >= 1)
-
+      and has_pixels(window))
   claim if fails { frame == old frame and similar == old similar }
   claim if succeeds { areas.is_report(result, similar, @width, @height) }
-
-  // The padding is left alone.
-  claim if succeeds {
-    every at in 0..frame.size { at % stride < @width or frame[at] == (old frame)[at] }
-  }
+  claim if succeeds { @has_same_padding(old frame, frame, stride) }
 
   @key_strip_in_window(0, i32(@height), edit frame, stride, mask, edit similar, window, swatches)
   @find_areas(similar)
@@ -382,10 +297,75 @@ fn Keyer.whole_frame(self) -> Area {
   Area { left: 0, top: 0, width: i32(@width), height: i32(@height) }
 }
 
+// The rest of this file defines the terms that the claims use. The first four spell out the sizes
+// for themselves, so that a slip in `Layout.fits`, `is_empty` or `max_swatches` is caught.
+
+// Whether the strip lies in the frame, and each buffer holds just its rows.
+spec fn Keyer.accepts_strip(
+  self,
+  top: Int,
+  rows: Int,
+  frame: [Pixel],
+  stride: Int,
+  mask: [u8],
+  similar: [u8],
+) -> Bool {
+  0 <= top
+    and 0 <= rows
+    and top + rows <= @height
+    and stride >= @width
+    and (if rows == 0 { 0 } else { (rows - 1) * stride + @width }) <= frame.size <= rows * stride
+    and mask.size == rows * @width
+    and similar.size == rows * @width
+}
+
+pub spec fn Keyer.accepts_frame(
+  self,
+  frame: [Pixel],
+  stride: Int,
+  mask: [u8],
+  similar: [u8],
+) -> Bool {
+  @accepts_strip(0, @height, frame, stride, mask, similar)
+}
+
 // Whether a call accepts these swatches.
 pub spec fn are_allowed(swatches: [Swatch]) -> Bool {
-  swatches.size <= 8
-    and every swatch in swatches { swatch.area.width >= 1 and swatch.area.height >= 1 }
+  swatches.size <= 8 and every swatch in swatches { has_pixels(swatch.area) }
+}
+
+pub spec fn has_pixels(area: Area) -> Bool { area.width >= 1 and area.height >= 1 }
+
+// Whether what lies between one row and the next was left alone.
+spec fn Keyer.has_same_padding(self, before: [Pixel], after: [Pixel], stride: Int) -> Bool {
+  require stride >= 1, after.size == before.size
+
+  every at in 0..after.size { at % stride < @width or after[at] == before[at] }
+}
+
+// Whether each pixel of a strip got its bytes and its mark. They depend on its own color, place and
+// protection, and not on the strip.
+spec fn Keyer.has_keyed(
+  self,
+  top: Int,
+  rows: Int,
+  before: [Pixel],
+  after: [Pixel],
+  stride: Int,
+  mask: [u8],
+  similar: [u8],
+  window: Area?,
+  swatches: [Swatch],
+) -> Bool {
+  require @accepts_strip(top, rows, after, stride, mask, similar), after.size == before.size
+
+  every y in 0..rows {
+    every x in 0..@width {
+      spec keyed =
+        @keyed_at(before[y * stride + x], x, top + y, mask[y * @width + x], window, swatches)
+      after[y * stride + x] == keyed.pixel and similar[y * @width + x] == mark(keyed)
+    }
+  }
 }
 
 // The model at this place in the frame.
@@ -409,24 +389,15 @@ spec fn Keyer.keyed_at(
   x: Int,
   y: Int,
   protection: u8,
+  window: Area?,
   swatches: [Swatch],
 ) -> Keyed {
   require 0 <= x < @width, 0 <= y < @height
 
-  swatching.keyed_at(color, @backdrop_at(x, y), protection != 0, @settings, swatches, x, y)
-}
-
-// The same, in a frame that has a window.
-spec fn Keyer.keyed_in_window(
-  self,
-  color: Pixel,
-  x: Int,
-  y: Int,
-  protection: u8,
-  window: Area,
-  swatches: [Swatch],
-) -> Keyed {
-  require 0 <= x < @width, 0 <= y < @height
-
-  row.keyed_at(color, @backdrop_at(x, y), protection != 0, @settings, window, swatches, x, y)
+  behind = @backdrop_at(x, y)
+  if window is some(area) {
+    row.keyed_at(color, behind, protection != 0, @settings, area, swatches, x, y)
+  } else {
+    swatching.keyed_at(color, behind, protection != 0, @settings, swatches, x, y)
+  }
 }
