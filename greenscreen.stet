@@ -301,7 +301,7 @@ fn Keyer.whole_frame(self) -> Area {
 // for themselves, so that a slip in `Layout.fits`, `is_empty` or `max_swatches` is caught.
 
 // Whether the strip lies in the frame, and each buffer holds just its rows.
-spec fn Keyer.accepts_strip(
+pub spec fn Keyer.accepts_strip(
   self,
   top: Int,
   rows: Int,
@@ -345,7 +345,7 @@ spec fn Keyer.has_same_padding(self, before: [Pixel], after: [Pixel], stride: In
 
 // Whether each pixel of a strip got its bytes and its mark. They depend on its own color, place and
 // protection, and not on the strip.
-spec fn Keyer.has_keyed(
+pub spec fn Keyer.has_keyed(
   self,
   top: Int,
   rows: Int,
