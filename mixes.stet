@@ -1,6 +1,6 @@
 // Finds out whether a pixel is a mix of a swatch's color and the backdrop.
 //
-// Nothing here returns early, so that a loop over a row can be vectorized. It's all worked out in
+// Nothing here returns early, so that a loop over a row can be vectorized. A mix is worked out in
 // 32 bits, since narrower numbers would have to be packed and unpacked. Exact integers would need
 // 64, and take four times as long as floats.
 
@@ -8,7 +8,7 @@ must not panic
 
 part proofs/mixes
 
-import ./pixel { Pixel, is_within, min_backdrop_tint, tint_of }
+import ./pixel { Pixel, is_within, min_backdrop_tint, tint, tint_of }
 
 // This is `brightness * color + share * backdrop`, where each amount is from 0 to 1.
 data Mix { brightness: F32, share: F32 }
@@ -88,7 +88,7 @@ pub inline fn fit_of(seen: Pixel, color: Pixel, backdrop: Pixel, tolerance: u8) 
 
   mix = nearest_mix(seen, color, backdrop)
   is_unfit = (not is_close(mix, seen, color, backdrop, tolerance)) | is_too_green(color, backdrop)
-  fit = Fit.new(in_255ths(mix.share), u8(tint(color)))
+  fit = Fit.new(in_255ths(mix.share), tint(color))
   Fit { rank: if is_unfit { no_rank } else { fit.rank } }
 }
 
@@ -171,14 +171,10 @@ inline fn is_too_green(color: Pixel, backdrop: Pixel) -> Bool {
   claim result == is_ignored(color, backdrop)
 
   is_green(backdrop)
-    & (3 * tint(color) * i32(backdrop.green) > 2 * i32(color.green) * tint(backdrop))
+    & (3 * i32(tint(color)) * i32(backdrop.green) > 2 * i32(color.green) * i32(tint(backdrop)))
 }
 
 inline fn is_green(backdrop: Pixel) -> Bool { tint(backdrop) >= min_backdrop_tint }
-
-inline fn tint(color: Pixel) -> i32 {
-  max(i32(color.green) - max(i32(color.red), i32(color.blue)), 0)
-}
 
 inline fn dot(a: Pixel, b: Pixel) -> F32 {
   claim 0.0 <= result <= 200_000.0

@@ -4,6 +4,9 @@
 // through, or spills onto the product. Unless a swatch says otherwise, an unprotected product is
 // taken to have no green tint of its own, so the tint that's seen gives the share. Shares are
 // counted in 255ths.
+//
+// A branch can stop a loop over a row from being vectorized. So the code here never returns early,
+// and joins Bools by `|` and `&`, which work out both sides. So do mixes.stet and swatches.stet.
 
 must not panic
 
@@ -117,7 +120,7 @@ pub spec fn has_lost(
     and keyed.is_too_similar == (share >= settings.similar_share or green_left - out.green > 32)
 }
 
-// This has no early return, so that a loop over a row can be vectorized.
+// What a pixel becomes with no swatches.
 pub inline fn key(
   seen: Pixel,
   backdrop: Backdrop,
@@ -225,6 +228,8 @@ pub inline fn distance_between(a: Pixel, b: Pixel) -> u8 {
 
 inline fn share_by_tint(seen: Pixel, backdrop: Pixel) -> u8 {
   full_tint = tint(backdrop)
+
+  // This is worked out even where it goes unused, so the divisor has to be kept above 0.
   share = u16(min(tint(seen), full_tint)) * 255 / u16(max(full_tint, 1))
   if full_tint >= min_backdrop_tint { u8(share) } else { 0 }
 }
@@ -244,8 +249,10 @@ inline fn subtract_share(level: u8, backdrop_level: u8, share: u8) -> u8 {
   excess(level, u8((u16(backdrop_level) * u16(share) + 127) / 255))
 }
 
-inline fn tint(pixel: Pixel) -> u8 { excess(pixel.green, max(pixel.red, pixel.blue)) }
+// The claims use `tint_of` and not this, so that a slip here is caught.
+pub inline fn tint(pixel: Pixel) -> u8 { excess(pixel.green, max(pixel.red, pixel.blue)) }
 
+// How far `level` is above `limit`, or 0 if it isn't.
 inline fn excess(level: u8, limit: u8) -> u8 { max(level, limit) - limit }
 
 inline fn gap(a: u8, b: u8) -> u8 { max(a, b) - min(a, b) }

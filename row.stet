@@ -52,6 +52,7 @@ pub fn key_in_window(
     row[x] == keyed.pixel and similar[x] == mark(keyed)
   }
 
+  // An empty run isn't cleared, so that a frame with no window doesn't pay for the calls.
   (from, to) = covered_part(window, 0, y, row.size)
   if from > 0 { clear(edit row[..from], mask[..from], edit similar[..from]) }
   if to < row.size { clear(edit row[to..], mask[to..], edit similar[to..]) }

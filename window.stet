@@ -18,6 +18,9 @@ pub simd fn clear(edit run: [Pixel], mask: [u8], edit similar: [u8]) {
 
   for x in 0..run.size {
     opaque = Pixel { ..run[x], alpha: 255 }
+
+    // This spells out `transparent` for speed. The constant would be loaded from memory, which
+    // stops vectorization.
     run[x] = if mask[x] != 0 { opaque } else { Pixel { red: 0, green: 0, blue: 0, alpha: 0 } }
     similar[x] = 0
   }
