@@ -1,9 +1,9 @@
 // Groups the pixels that are too similar to the backdrop into areas that an operator can look at.
 //
 // Every product has a thin, soft edge that's mostly backdrop, and reporting those would hide what
-// matters. So the frame is cut into tiles, and a tile counts if it's more than half similar. Green
+// matters. So the frame is cut into tiles, and a tile counts if it's more than half marked. Green
 // stripes fill less of a tile, but are wider than an edge, so a block of 3 by 3 tiles counts too if
-// each is at least a quarter similar.
+// each is at least a quarter marked.
 
 must not panic
 
@@ -61,7 +61,7 @@ spec fn is_marked_block(similar: [u8], width: Int, height: Int, left: Int, top: 
 }
 
 // Whether a tile counts, by itself or as one of a block.
-pub spec fn is_similar_tile(similar: [u8], width: Int, height: Int, column: Int, row: Int) -> Bool {
+pub spec fn is_counted_tile(similar: [u8], width: Int, height: Int, column: Int, row: Int) -> Bool {
   is_mostly_marked(similar, width, height, column, row) or any top in row - 2..=row {
     any left in column - 2..=column { is_marked_block(similar, width, height, left, top) }
   }
@@ -74,18 +74,18 @@ pub spec fn has_tile(area: Area, width: Int, height: Int, column: Int, row: Int)
     and min(8 * row + 8, height) <= area.top + area.height
 }
 
-// Whether each similar tile lies within one of these areas.
+// Whether each counted tile lies within one of these areas.
 pub spec fn misses_nothing(found: [Area], similar: [u8], width: Int, height: Int) -> Bool {
   every row in 0..height.ceil_div(8) {
     every column in 0..width.ceil_div(8) {
-      if is_similar_tile(similar, width, height, column, row) {
+      if is_counted_tile(similar, width, height, column, row) {
         any area in found { has_tile(area, width, height, column, row) }
       }
     }
   }
 }
 
-// Whether an area is made of whole tiles, and has a similar one in each of its rows and columns. So
+// Whether an area is made of whole tiles, and has a counted one in each of its rows and columns. So
 // it has no margin, and doesn't span a clean gap.
 pub spec fn is_tight(area: Area, similar: [u8], width: Int, height: Int) -> Bool {
   (right, bottom) = (Int(area.left) + area.width, Int(area.top) + area.height)
@@ -98,11 +98,11 @@ pub spec fn is_tight(area: Area, similar: [u8], width: Int, height: Int) -> Bool
     and bottom == min(8 * end_row, height)
     and (every row in first_row..end_row {
       any column in first_column..end_column {
-        is_similar_tile(similar, width, height, column, row)
+        is_counted_tile(similar, width, height, column, row)
       }
     })
     and every column in first_column..end_column {
-      any row in first_row..end_row { is_similar_tile(similar, width, height, column, row) }
+      any row in first_row..end_row { is_counted_tile(similar, width, height, column, row) }
     }
 }
 
@@ -113,7 +113,7 @@ pub spec fn is_report(found: [Area], similar: [u8], width: Int, height: Int) -> 
   }
 }
 
-// Returns a rectangle around each group of similar tiles that touch, even at a corner. They're in
+// Returns a rectangle around each group of counted tiles that touch, even at a corner. They're in
 // the reading order of each group's first tile.
 pub fn find(similar: [u8], width: Length, height: Length) -> List<Area> {
   require similar.size == height * width
@@ -121,7 +121,7 @@ pub fn find(similar: [u8], width: Length, height: Length) -> List<Area> {
 
   columns = width.ceil_div(tile_size)
   rows = height.ceil_div(tile_size)
-  var tiles = similar_tiles(similar, width, height), found = List<Area>()
+  var tiles = counted_tiles(similar, width, height), found = List<Area>()
   for row in 0..rows {
     invariant every at in 0..row * columns { not tiles[at] }
     invariant has_cleared_tiles(found, tiles, similar, width, height)
@@ -132,7 +132,7 @@ pub fn find(similar: [u8], width: Length, height: Length) -> List<Area> {
         is_inside(area, width, height) and is_tight(area, similar, width, height)
       }
 
-      invariant are_similar(tiles, similar, width, height)
+      invariant are_counted(tiles, similar, width, height)
 
       if not tiles[row * columns + column] { continue }
       bounds = remove_group(edit tiles, columns, rows, column, row)
@@ -149,13 +149,13 @@ pub fn find(similar: [u8], width: Length, height: Length) -> List<Area> {
 }
 
 // Says whether each tile counts, in reading order.
-fn similar_tiles(similar: [u8], width: Length, height: Length) -> List<Bool> {
+fn counted_tiles(similar: [u8], width: Length, height: Length) -> List<Bool> {
   proved require similar.size == height * width
   claim result.size == height.ceil_div(tile_size) * width.ceil_div(tile_size)
   claim every row in 0..height.ceil_div(8) {
     every column in 0..width.ceil_div(8) {
       result[row * width.ceil_div(8) + column]
-        == is_similar_tile(similar, width, height, column, row)
+        == is_counted_tile(similar, width, height, column, row)
     }
   }
 
@@ -165,7 +165,7 @@ fn similar_tiles(similar: [u8], width: Length, height: Length) -> List<Bool> {
   prove every row in 0..rows {
     every column in 0..columns {
       counts_by_fill(fills, columns, rows, column, row)
-        == is_similar_tile(similar, width, height, column, row)
+        == is_counted_tile(similar, width, height, column, row)
     }
   } by {
     the_fills_decide(fills, similar, width, height, column, row)
@@ -290,16 +290,16 @@ fn remove_group(
   var waiting: List<(Length, Length)> = [(column, row)]
   tiles[row * columns + column] = false
   while waiting.pop() is some((x, y)) {
-    decreases waiting.size + tiles.count(is_similar => is_similar)
+    decreases waiting.size + tiles.count(is_set => is_set)
     invariant not tiles[row * columns + column]
     invariant is_cleared_within(bounds, old tiles, tiles, columns, rows)
     invariant is_spanned(bounds, old tiles, columns, rows)
     invariant every tile in waiting { bounds.has(tile.0, tile.1) }
 
-    spec work_left = waiting.size + tiles.count(is_similar => is_similar)
+    spec work_left = waiting.size + tiles.count(is_set => is_set)
     for near_y in max(y - 1, 0)..min(y + 2, rows) {
       // A tile is cleared as it starts to wait, so only popping one changes the work that's left.
-      invariant waiting.size + tiles.count(is_similar => is_similar) == work_left
+      invariant waiting.size + tiles.count(is_set => is_set) == work_left
       invariant not tiles[row * columns + column]
       invariant is_cleared_within(bounds, old tiles, tiles, columns, rows)
       invariant is_spanned(bounds, old tiles, columns, rows)
@@ -308,7 +308,7 @@ fn remove_group(
 
       for near_x in max(x - 1, 0)..min(x + 2, columns) {
         // The same holds within a row of neighbors.
-        invariant waiting.size + tiles.count(is_similar => is_similar) == work_left
+        invariant waiting.size + tiles.count(is_set => is_set) == work_left
         invariant not tiles[row * columns + column]
         invariant is_cleared_within(bounds, old tiles, tiles, columns, rows)
         invariant is_spanned(bounds, old tiles, columns, rows)

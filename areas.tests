@@ -101,7 +101,7 @@ fn plain_tiles(marks: [u8], width: Int, height: Int) -> List<Area> {
   quarters.filter(tile => over_half.has(tile) or middles.any(middle => are_near(tile, middle)))
 }
 
-// Lists the similar tiles, and then spreads the lowest position through each group.
+// Lists the tiles that count, and then spreads the lowest position through each group.
 fn plain_find(marks: [u8], width: Int, height: Int) -> List<Area> {
   tiles = plain_tiles(marks, width, height)
   var groups = List.filled_by(tiles.size, i => i)

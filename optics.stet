@@ -73,8 +73,8 @@ proof fn part_is_close(level: u8, a: Int, b: Int, margin: Int) {
   claim -margin <= part_of(level, a) - part_of(level, b) <= margin
 }
 
-// With the defaults, light spill makes no hole and is never reported, on any green wall.
-pub proof fn a_twelfth_of_the_wall_is_not_reported(
+// With the defaults, light spill makes no hole and is never marked, on any green wall.
+pub proof fn by_default_a_twelfth_of_the_wall_is_not_marked(
   seen: Pixel,
   gray: u8,
   backdrop: Backdrop,
@@ -93,8 +93,8 @@ pub proof fn a_twelfth_of_the_wall_is_not_reported(
 // For a studio that would rather miss pale green cloth than be told of heavy spill.
 const lenient = Settings { similar_share: 85 }
 
-// With those settings, far more spill goes unreported.
-pub proof fn a_quarter_of_the_wall_is_not_reported(
+// With those settings, far more spill goes unmarked.
+pub proof fn when_lenient_a_quarter_of_the_wall_is_not_marked(
   seen: Pixel,
   gray: u8,
   backdrop: Backdrop,
@@ -108,9 +108,9 @@ pub proof fn a_quarter_of_the_wall_is_not_reported(
   gray_is_recovered(seen, gray, backdrop, share, lenient)
 }
 
-// With those settings, a product that isn't reported is still mostly there, and keeps most of its
+// With those settings, a product that isn't marked is still mostly there, and keeps most of its
 // color. The backdrop may be any color.
-pub proof fn no_product_is_spoiled_silently(seen: Pixel, backdrop: Backdrop) {
+pub proof fn when_lenient_an_unmarked_product_is_mostly_there(seen: Pixel, backdrop: Backdrop) {
   spec keyed = key(seen, backdrop, false, lenient)
   spec out = keyed.pixel
 
@@ -122,9 +122,9 @@ pub proof fn no_product_is_spoiled_silently(seen: Pixel, backdrop: Backdrop) {
   }
 }
 
-// With the defaults, a product that isn't reported is solid, and keeps nearly all of its color. The
+// With the defaults, a product that isn't marked is solid, and keeps nearly all of its color. The
 // backdrop may be any color.
-pub proof fn no_product_fades_silently(seen: Pixel, backdrop: Backdrop) {
+pub proof fn by_default_an_unmarked_product_is_solid(seen: Pixel, backdrop: Backdrop) {
   spec keyed = key(seen, backdrop, false, Settings {})
   spec out = keyed.pixel
 

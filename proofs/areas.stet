@@ -33,7 +33,7 @@ spec fn has_block_at(fills: [Fill], columns: Length, rows: Length, left: Int, to
   }
 }
 
-// This is `is_similar_tile`, in terms of the tiles' fills.
+// This is `is_counted_tile`, in terms of the tiles' fills.
 spec fn counts_by_fill(
   fills: [Fill],
   columns: Length,
@@ -63,7 +63,7 @@ proof fn the_fills_decide(
   spec columns = width.ceil_div(8)
   spec rows = height.ceil_div(8)
   claim counts_by_fill(fills, columns, rows, column, row)
-    == is_similar_tile(similar, width, height, column, row)
+    == is_counted_tile(similar, width, height, column, row)
 
   prove every top in row - 2..=row {
     every left in column - 2..=column {
@@ -73,20 +73,20 @@ proof fn the_fills_decide(
   }
 }
 
-// Whether each tile that's still in `tiles` is a similar one.
-spec fn are_similar(tiles: [Bool], similar: [u8], width: Int, height: Int) -> Bool {
+// Whether each tile that's still in `tiles` counts.
+spec fn are_counted(tiles: [Bool], similar: [u8], width: Int, height: Int) -> Bool {
   require width >= 0, height >= 0, tiles.size == height.ceil_div(8) * width.ceil_div(8)
 
   every row in 0..height.ceil_div(8) {
     every column in 0..width.ceil_div(8) {
       if tiles[row * width.ceil_div(8) + column] {
-        is_similar_tile(similar, width, height, column, row)
+        is_counted_tile(similar, width, height, column, row)
       }
     }
   }
 }
 
-// Whether each similar tile that's gone from `tiles` lies within one of these areas.
+// Whether each counted tile that's gone from `tiles` lies within one of these areas.
 spec fn has_cleared_tiles(
   found: [Area],
   tiles: [Bool],
@@ -98,7 +98,7 @@ spec fn has_cleared_tiles(
 
   every row in 0..height.ceil_div(8) {
     every column in 0..width.ceil_div(8) {
-      if is_similar_tile(similar, width, height, column, row)
+      if is_counted_tile(similar, width, height, column, row)
           and not tiles[row * width.ceil_div(8) + column] {
         any area in found { has_tile(area, width, height, column, row) }
       }
@@ -168,7 +168,7 @@ pub proof fn a_patch_fills_a_tile(
 
   spec column = (left + 6) / 8
   spec row = (top + 6) / 8
-  claim is_similar_tile(similar, width, height, column, row)
+  claim is_counted_tile(similar, width, height, column, row)
 
   spec from = max(left, 8 * column)
   spec right = min(8 * column + 8, width)
@@ -215,7 +215,7 @@ pub proof fn stripes_fill_a_block(
   top: Length,
 ) {
   require left + 31 <= width, top + 31 <= height, is_striped(similar, width, left, top)
-  claim is_similar_tile(similar, width, height, (left + 15) / 8, (top + 15) / 8)
+  claim is_counted_tile(similar, width, height, (left + 15) / 8, (top + 15) / 8)
 
   spec first_column = left.ceil_div(8)
   spec first_row = top.ceil_div(8)

@@ -98,10 +98,9 @@ class Keyer {
                                std::span<const uint8_t> mask, std::span<uint8_t> similar,
                                std::span<const Swatch> swatches) const {
     check_apart(strip, mask, similar, swatches);
-    auto done = greenscreen_Keyer_key_strip_with_swatches(
+    throw_if_refused(greenscreen_Keyer_key_strip_with_swatches(
         &owner_->handle, top, rows, {strip.data(), strip.size()}, stride, {mask.data(), mask.size()},
-        {similar.data(), similar.size()}, {swatches.data(), swatches.size()});
-    if (done.kind == greenscreen_NothingOrProblem_failed) throw Refused(done.failed);
+        {similar.data(), similar.size()}, {swatches.data(), swatches.size()}));
   }
 
   // The same inside `window`, which is in the whole frame's coordinates too.
@@ -110,10 +109,9 @@ class Keyer {
                            std::span<const uint8_t> mask, std::span<uint8_t> similar, Area window,
                            std::span<const Swatch> swatches = {}) const {
     check_apart(strip, mask, similar, swatches);
-    auto done = greenscreen_Keyer_key_strip_in_window(
+    throw_if_refused(greenscreen_Keyer_key_strip_in_window(
         &owner_->handle, top, rows, {strip.data(), strip.size()}, stride, {mask.data(), mask.size()},
-        {similar.data(), similar.size()}, &window, {swatches.data(), swatches.size()});
-    if (done.kind == greenscreen_NothingOrProblem_failed) throw Refused(done.failed);
+        {similar.data(), similar.size()}, &window, {swatches.data(), swatches.size()}));
   }
 
   // Returns what key_frame would have, from the `similar` bytes of all of a frame's strips.
@@ -153,6 +151,10 @@ class Keyer {
     if (overlap(swatches, frame) || overlap(swatches, similar)) {
       throw std::invalid_argument("the swatches can't be in a buffer that the call writes to");
     }
+  }
+
+  static void throw_if_refused(greenscreen_NothingOrProblem done) {
+    if (done.kind == greenscreen_NothingOrProblem_failed) throw Refused(done.failed);
   }
 
   static std::vector<Area> take(greenscreen_AreaListOrProblem found) {

@@ -379,14 +379,22 @@ void test_copies_of_a_keyer_report_every_area() {
   }
 }
 
-template <typename Call>
-bool is_refused(greenscreen_Problem problem, const char *words, Call call) {
+// What a call throws, if anything. An error of another type ends the tests.
+template <typename Error>
+std::optional<Error> thrown_by(auto call) {
   try {
     call();
-  } catch (const Refused &refusal) {
-    return refusal.problem == problem && std::strstr(refusal.what(), words) != nullptr;
+  } catch (const Error &error) {
+    return error;
   }
-  return false;
+  return std::nullopt;
+}
+
+bool throws_invalid_argument(auto call) { return thrown_by<std::invalid_argument>(call).has_value(); }
+
+bool is_refused(greenscreen_Problem problem, const char *words, auto call) {
+  std::optional<Refused> refusal = thrown_by<Refused>(call);
+  return refusal && refusal->problem == problem && std::strstr(refusal->what(), words) != nullptr;
 }
 
 void test_wrong_sizes_are_refused() {
@@ -436,16 +444,8 @@ void test_a_bad_call_with_a_window_is_refused() {
   EXPECT(are_refused(greenscreen_Problem_empty_window, "window's width", {0, 0, 3, -1}, {}));
   EXPECT(are_refused(greenscreen_Problem_too_many_swatches, "more than 8", {0, 0, 3, 2}, {9, {mint, {0, 0, 3, 2}}}));
 
-  auto throws = [](auto call) {
-    try {
-      call();
-    } catch (const std::invalid_argument &) {
-      return true;
-    }
-    return false;
-  };
-  EXPECT(throws([&] { keyer.key_frame_in_window(frame, 3, similar, similar, {0, 0, 3, 2}); }));
-  EXPECT(throws([&] { keyer.key_strip_in_window(0, 2, frame, 3, similar, similar, {0, 0, 3, 2}); }));
+  EXPECT(throws_invalid_argument([&] { keyer.key_frame_in_window(frame, 3, similar, similar, {0, 0, 3, 2}); }));
+  EXPECT(throws_invalid_argument([&] { keyer.key_strip_in_window(0, 2, frame, 3, similar, similar, {0, 0, 3, 2}); }));
   EXPECT(frame == std::vector<Pixel>(6, wall) && similar == std::vector<uint8_t>(6, 9));
 }
 
@@ -569,12 +569,8 @@ void test_a_swatch_in_a_written_buffer_throws() {
   uint8_t mask = 0, similar = 0;
   Keyer keyer({&wall, 1}, 1, 1, 1);
   auto throws = [&](Pixel *frame, uint8_t *protection, uint8_t *mark) {
-    try {
-      keyer.key_frame_with_swatches({frame, 1}, 1, {protection, 1}, {mark, 1}, {&swatch, 1});
-    } catch (const std::invalid_argument &) {
-      return true;
-    }
-    return false;
+    return throws_invalid_argument(
+        [&] { keyer.key_frame_with_swatches({frame, 1}, 1, {protection, 1}, {mark, 1}, {&swatch, 1}); });
   };
   EXPECT(throws(&swatch.color, &mask, &similar) && throws(&seen, &mask, &swatch.color.red));
   EXPECT(!throws(&seen, &swatch.color.red, &similar));
@@ -593,16 +589,13 @@ void test_overlapping_buffers_throw(bool is_strip) {
       uint8_t *bytes = reinterpret_cast<uint8_t *>(block.data());
       std::span<uint8_t> mask(bytes + mask_at, 6), similar(bytes + similar_at, 6);
 
-      bool has_thrown = false;
-      try {
+      bool has_thrown = throws_invalid_argument([&] {
         if (is_strip) {
           keyer.key_strip(0, 2, frame, 3, mask, similar);
         } else {
           keyer.key_frame(frame, 3, mask, similar);
         }
-      } catch (const std::invalid_argument &) {
-        has_thrown = true;
-      }
+      });
 
       auto is_in_frame = [&](int at) { return frame_at - 6 < at && at < frame_at + frame_bytes; };
       EXPECT(has_thrown ==
