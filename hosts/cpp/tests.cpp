@@ -43,10 +43,33 @@ int distance(Pixel a, Pixel b) {
   return std::max({std::abs(a.red - b.red), std::abs(a.green - b.green), std::abs(a.blue - b.blue)});
 }
 
-// A noisy plate, and a frame that mixes its colors, colors near them and any colors at all.
+Pixel opaque(Pixel color) { return {color.red, color.green, color.blue, 255}; }
+
+// The two buffers that keying writes to.
+struct Output {
+  std::vector<Pixel> frame;
+  std::vector<uint8_t> similar;
+
+  bool operator==(const Output &) const = default;
+};
+
+// `at` is a pixel's position in a frame, and `byte` is its position in a mask.
+struct Place { int x, y, at, byte; };
+
+// Some rows of a frame, and their part of each buffer.
+struct Strip {
+  int top, rows;
+  std::span<Pixel> frame;
+  std::span<const uint8_t> mask;
+  std::span<uint8_t> similar;
+};
+
+// A noisy plate, and a frame that mixes its colors, colors near them and any colors at all. If there are
+// swatches, every fifth pixel has the color of one.
 struct Confetti {
-  Confetti(int width, int height, int stride)
-      : plate(size_t(stride) * height), frame(plate.size()), mask(size_t(width) * height) {
+  Confetti(int width, int height, int stride, std::span<const Swatch> swatches = {})
+      : width(width), height(height), stride(stride), plate(size_t(stride) * height), frame(plate.size()),
+        mask(size_t(width) * height) {
     std::mt19937 rng(width);
     auto near = [&](int level, int spread) {
       return uint8_t(std::clamp(level + int(rng() % (2 * spread + 1)) - spread, 0, 255));
@@ -57,13 +80,59 @@ struct Confetti {
       int spread = rng() % 3 == 0 ? 255 : rng() % 30;
       frame[at] = {near(color.red, spread), near(color.green, spread), near(color.blue, spread),
                    uint8_t(rng())};
+      if (at % 5 == 0 && !swatches.empty()) frame[at] = swatches[at % swatches.size()].color;
     }
     for (uint8_t &byte : mask) byte = rng() % 4 == 0 ? uint8_t(rng()) : 0;
   }
 
+  Keyer keyer() const { return Keyer(plate, width, height, stride); }
+
+  // A copy of the frame to key. Its marks start as `stale`, to show any that aren't written.
+  Output unkeyed(uint8_t stale) const { return {frame, std::vector<uint8_t>(mask.size(), stale)}; }
+
+  // Calls `check` with the Place of each pixel, and expects the padding to be as it was.
+  void check_each_pixel(const Output &keyed, auto check) const {
+    for (int at = 0; at < stride * height; at++) {
+      int x = at % stride, y = at / stride;
+      if (x < width) {
+        check(Place{x, y, at, y * width + x});
+      } else {
+        EXPECT(keyed.frame[at] == frame[at]);
+      }
+    }
+  }
+
+  // Cuts the buffers into strips, from the top down. The last one may have fewer rows.
+  std::vector<Strip> strips_of(Output &output, int strip_rows) const {
+    std::vector<Strip> strips;
+    for (int top = 0; top < height; top += strip_rows) {
+      int rows = std::min(strip_rows, height - top);
+      strips.push_back({top, rows, std::span(output.frame).subspan(top * stride, rows * stride),
+                        std::span(mask).subspan(top * width, rows * width),
+                        std::span(output.similar).subspan(top * width, rows * width)});
+    }
+    return strips;
+  }
+
+  int width, height, stride;
   std::vector<Pixel> plate, frame;
   std::vector<uint8_t> mask;
 };
+
+bool agree_at(Place place, const Output &a, const Output &b) {
+  return a.frame[place.at] == b.frame[place.at] && a.similar[place.byte] == b.similar[place.byte];
+}
+
+// Deals the strips out to four threads, which key them at the same time, and waits for them.
+void key_on_threads(const std::vector<Strip> &strips, auto key) {
+  const size_t threads = 4;
+  std::vector<std::jthread> workers;
+  for (size_t first = 0; first < threads; first++) {
+    workers.emplace_back([&, first] {
+      for (size_t at = first; at < strips.size(); at += threads) key(strips[at]);
+    });
+  }
+}
 
 // As many swatches as are allowed.
 std::vector<Swatch> swatches_over(Area area) {
@@ -91,136 +160,108 @@ bool has(Area area, int x, int y) {
 }
 
 void test_the_rules_hold(int width, int height, int stride) {
-  Confetti shot(width, height, stride);
-  Keyer keyer(shot.plate, width, height, stride);
-  std::vector<Pixel> keyed = shot.frame, empty_set = shot.plate;
-  std::vector<uint8_t> similar(shot.mask.size(), 1);
-  keyer.key_strip(0, height, empty_set, stride, std::vector<uint8_t>(shot.mask.size()), similar);
-  keyer.key_strip(0, height, keyed, stride, shot.mask, similar);
+  const Confetti shot(width, height, stride);
+  const Keyer keyer = shot.keyer();
+  Output keyed = shot.unkeyed(1);
+  std::vector<Pixel> empty_set = shot.plate;
+  keyer.key_strip(0, height, empty_set, stride, std::vector<uint8_t>(shot.mask.size()), keyed.similar);
+  keyer.key_strip(0, height, keyed.frame, stride, shot.mask, keyed.similar);
 
-  for (size_t at = 0; at < keyed.size(); at++) {
-    size_t x = at % stride, y = at / stride;
-    Pixel seen = shot.frame[at], out = keyed[at];
-    if (x >= size_t(width)) {
-      EXPECT(out == seen);
-    } else if (shot.mask[y * width + x] != 0) {
-      EXPECT((out == Pixel{seen.red, seen.green, seen.blue, 255}) && similar[y * width + x] == 0);
+  shot.check_each_pixel(keyed, [&](Place place) {
+    Pixel seen = shot.frame[place.at], out = keyed.frame[place.at];
+    if (shot.mask[place.byte] != 0) {
+      EXPECT(out == opaque(seen) && keyed.similar[place.byte] == 0);
     } else {
       EXPECT(out.green <= seen.green && out.green <= std::max(out.red, out.blue));
-      EXPECT(empty_set[at] == transparent);
-      if (distance(seen, shot.plate[at]) <= default_settings().tolerance) {
-        EXPECT(out == transparent && similar[y * width + x] == 0);
+      EXPECT(empty_set[place.at] == transparent);
+      if (distance(seen, shot.plate[place.at]) <= default_settings().tolerance) {
+        EXPECT(out == transparent && keyed.similar[place.byte] == 0);
       }
     }
-  }
+  });
 }
 
 void test_the_rules_hold_with_swatches(int width, int height, int stride) {
-  Confetti shot(width, height, stride);
   const std::vector<Swatch> swatches = scattered_swatches(width, height);
-  for (size_t at = 0; at < shot.frame.size(); at += 5) shot.frame[at] = swatches[at % 8].color;
-  Keyer keyer(shot.plate, width, height, stride);
-  std::vector<Pixel> keyed = shot.frame, plain = shot.frame;
-  std::vector<uint8_t> similar(shot.mask.size(), 1), plain_similar(similar);
-  keyer.key_frame_with_swatches(keyed, stride, shot.mask, similar, swatches);
-  keyer.key_frame(plain, stride, shot.mask, plain_similar);
+  const Confetti shot(width, height, stride, swatches);
+  const Keyer keyer = shot.keyer();
+  Output keyed = shot.unkeyed(1), plain = keyed;
+  keyer.key_frame_with_swatches(keyed.frame, stride, shot.mask, keyed.similar, swatches);
+  keyer.key_frame(plain.frame, stride, shot.mask, plain.similar);
 
-  for (size_t at = 0; at < keyed.size(); at++) {
-    int x = at % stride, y = at / stride, byte = y * width + x;
-    Pixel seen = shot.frame[at], out = keyed[at];
-    auto is_over_it = [&](Swatch swatch) { return has(swatch.area, x, y); };
-    if (x >= width) {
-      EXPECT(out == seen);
-    } else if (shot.mask[byte] != 0 || distance(seen, shot.plate[at]) <= 17 ||
-               std::ranges::none_of(swatches, is_over_it)) {
-      EXPECT(out == plain[at] && similar[byte] == plain_similar[byte]);
+  shot.check_each_pixel(keyed, [&](Place place) {
+    Pixel seen = shot.frame[place.at], out = keyed.frame[place.at];
+    int from_plate = distance(seen, shot.plate[place.at]);
+    auto is_over_it = [&](Swatch swatch) { return has(swatch.area, place.x, place.y); };
+    if (shot.mask[place.byte] != 0 || from_plate <= 17 || std::ranges::none_of(swatches, is_over_it)) {
+      EXPECT(agree_at(place, keyed, plain));
     } else {
       EXPECT(out.green <= seen.green && std::max({out.red, out.green, out.blue}) <= out.alpha);
-      EXPECT(out.alpha == 0 || out.alpha == 255 || similar[byte] == 255);
+      EXPECT(out.alpha == 0 || out.alpha == 255 || keyed.similar[place.byte] == 255);
 
       // The mean is within 10 levels of the plate's pixel, so this stands out from both. No swatch is
       // too green for this wall.
-      if (at % 5 == 0 && is_over_it(swatches[at % 8]) && distance(seen, shot.plate[at]) > 27) {
-        EXPECT((out == Pixel{seen.red, seen.green, seen.blue, 255}) && similar[byte] == 0);
+      if (place.at % 5 == 0 && is_over_it(swatches[place.at % 8]) && from_plate > 27) {
+        EXPECT(out == opaque(seen) && keyed.similar[place.byte] == 0);
       }
     }
-  }
+  });
 }
 
 void test_the_rules_hold_in_a_window(int width, int height, int stride, Area window) {
-  Confetti shot(width, height, stride);
   const std::vector<Swatch> swatches = scattered_swatches(width, height);
-  for (size_t at = 0; at < shot.frame.size(); at += 5) shot.frame[at] = swatches[at % 8].color;
-  Keyer keyer(shot.plate, width, height, stride);
-  std::vector<Pixel> keyed = shot.frame, plain = shot.frame;
-  std::vector<uint8_t> similar(shot.mask.size(), 255), plain_similar(similar);
-  std::vector<Area> areas = keyer.key_frame_in_window(keyed, stride, shot.mask, similar, window, swatches);
-  keyer.key_frame_with_swatches(plain, stride, shot.mask, plain_similar, swatches);
-  EXPECT(areas == keyer.find_areas(similar));
+  const Confetti shot(width, height, stride, swatches);
+  const Keyer keyer = shot.keyer();
+  Output keyed = shot.unkeyed(255), plain = keyed;
+  auto areas = keyer.key_frame_in_window(keyed.frame, stride, shot.mask, keyed.similar, window, swatches);
+  keyer.key_frame_with_swatches(plain.frame, stride, shot.mask, plain.similar, swatches);
+  EXPECT(areas == keyer.find_areas(keyed.similar));
 
-  for (size_t at = 0; at < keyed.size(); at++) {
-    int x = at % stride, y = at / stride, byte = y * width + x;
-    Pixel seen = shot.frame[at], out = keyed[at];
-    if (x >= width) {
-      EXPECT(out == seen);
-    } else if (has(window, x, y)) {
-      EXPECT(out == plain[at] && similar[byte] == plain_similar[byte]);
+  shot.check_each_pixel(keyed, [&](Place place) {
+    if (has(window, place.x, place.y)) {
+      EXPECT(agree_at(place, keyed, plain));
     } else {
-      Pixel opaque{seen.red, seen.green, seen.blue, 255};
-      EXPECT(out == (shot.mask[byte] != 0 ? opaque : transparent) && similar[byte] == 0);
+      Pixel expected = shot.mask[place.byte] != 0 ? opaque(shot.frame[place.at]) : transparent;
+      EXPECT(keyed.frame[place.at] == expected && keyed.similar[place.byte] == 0);
     }
-  }
+  });
 }
 
 void test_threads_keying_strips_give_the_whole_frames_bytes() {
-  const int width = 1917, height = 1080, stride = 1920, threads = 4, strip_rows = 7;
-  Confetti shot(width, height, stride);
-  Keyer keyer(shot.plate, width, height, stride);
-  std::vector<Pixel> whole = shot.frame;
-  std::vector<uint8_t> whole_similar(shot.mask.size(), 1), similar(shot.mask.size(), 2);
-  std::vector<Area> areas = keyer.key_frame(whole, stride, shot.mask, whole_similar);
+  const Confetti shot(1917, 1080, 1920);
+  const Keyer keyer = shot.keyer();
+  Output whole = shot.unkeyed(1), in_strips = shot.unkeyed(2);
+  std::vector<Area> areas = keyer.key_frame(whole.frame, shot.stride, shot.mask, whole.similar);
 
-  std::vector<std::thread> workers;
-  for (int worker = 0; worker < threads; worker++) {
-    workers.emplace_back([&, worker] {
-      for (int top = worker * strip_rows; top < height; top += threads * strip_rows) {
-        int rows = std::min(strip_rows, height - top);
-        keyer.key_strip(top, rows, std::span(shot.frame).subspan(top * stride, rows * stride), stride,
-                        std::span(shot.mask).subspan(top * width, rows * width),
-                        std::span(similar).subspan(top * width, rows * width));
-      }
-    });
-  }
-  for (std::thread &worker : workers) worker.join();
-  EXPECT(shot.frame == whole && similar == whole_similar);
-  EXPECT(!areas.empty() && keyer.find_areas(similar) == areas);
+  key_on_threads(shot.strips_of(in_strips, 7), [&](Strip strip) {
+    keyer.key_strip(strip.top, strip.rows, strip.frame, shot.stride, strip.mask, strip.similar);
+  });
+  EXPECT(in_strips == whole);
+  EXPECT(!areas.empty() && keyer.find_areas(in_strips.similar) == areas);
 }
 
 // The threads share one keyer, and each keys a frame of its own with other swatches.
 void test_threads_may_each_have_their_own_swatches() {
-  const int width = 1917, height = 270, stride = 1920, strip_rows = 9;
-  const Confetti shot(width, height, stride);
-  const Keyer keyer(shot.plate, width, height, stride);
+  const Confetti shot(1917, 270, 1920);
+  const Keyer keyer = shot.keyer();
   std::vector<std::jthread> workers;
   for (int count : {1, 2, 5, max_swatches}) {
-    std::vector<Swatch> swatches = scattered_swatches(width, height);
+    std::vector<Swatch> swatches = scattered_swatches(shot.width, shot.height);
     swatches.resize(count);
-    std::vector<Pixel> whole = shot.frame;
-    std::vector<uint8_t> whole_similar(shot.mask.size(), 1);
-    keyer.key_frame_with_swatches(whole, stride, shot.mask, whole_similar, swatches);
+    Output whole = shot.unkeyed(1);
+    keyer.key_frame_with_swatches(whole.frame, shot.stride, shot.mask, whole.similar, swatches);
     std::ranges::reverse(swatches);
 
-    workers.emplace_back([&, swatches, whole, whole_similar] {
+    workers.emplace_back([&, swatches, whole] {
       for (int round = 0; round < 10; round++) {
-        std::vector<Pixel> frame = shot.frame;
-        std::vector<uint8_t> similar(shot.mask.size(), 2);
-        for (int top = height - strip_rows; top >= 0; top -= strip_rows) {
-          keyer.key_strip_with_swatches(
-              top, strip_rows, std::span(frame).subspan(top * stride, strip_rows * stride), stride,
-              std::span(shot.mask).subspan(top * width, strip_rows * width),
-              std::span(similar).subspan(top * width, strip_rows * width), swatches);
+        Output in_strips = shot.unkeyed(2);
+        std::vector<Strip> strips = shot.strips_of(in_strips, 9);
+        std::ranges::reverse(strips);
+        for (Strip strip : strips) {
+          keyer.key_strip_with_swatches(strip.top, strip.rows, strip.frame, shot.stride, strip.mask,
+                                        strip.similar, swatches);
         }
-        EXPECT(frame == whole && similar == whole_similar);
+        EXPECT(in_strips == whole);
       }
     });
   }
@@ -228,29 +269,19 @@ void test_threads_may_each_have_their_own_swatches() {
 
 // The threads share one keyer and one frame, whose window moves each time.
 void test_threads_keying_strips_in_a_window_give_the_whole_frames_bytes() {
-  const int width = 1917, height = 270, stride = 1920, threads = 4, strip_rows = 9;
-  const Confetti shot(width, height, stride);
-  const Keyer keyer(shot.plate, width, height, stride);
-  const std::vector<Swatch> swatches = scattered_swatches(width, height);
+  const Confetti shot(1917, 270, 1920);
+  const Keyer keyer = shot.keyer();
+  const std::vector<Swatch> swatches = scattered_swatches(shot.width, shot.height);
   for (int round = 0; round < 20; round++) {
     const Area window{round * 131 - 500, round * 17 - 50, 1001, 100};
-    std::vector<Pixel> whole = shot.frame, frame = shot.frame;
-    std::vector<uint8_t> whole_similar(shot.mask.size(), 1), similar(shot.mask.size(), 2);
-    keyer.key_frame_in_window(whole, stride, shot.mask, whole_similar, window, swatches);
+    Output whole = shot.unkeyed(1), in_strips = shot.unkeyed(2);
+    keyer.key_frame_in_window(whole.frame, shot.stride, shot.mask, whole.similar, window, swatches);
 
-    std::vector<std::thread> workers;
-    for (int worker = 0; worker < threads; worker++) {
-      workers.emplace_back([&, worker] {
-        for (int top = worker * strip_rows; top < height; top += threads * strip_rows) {
-          keyer.key_strip_in_window(
-              top, strip_rows, std::span(frame).subspan(top * stride, strip_rows * stride), stride,
-              std::span(shot.mask).subspan(top * width, strip_rows * width),
-              std::span(similar).subspan(top * width, strip_rows * width), window, swatches);
-        }
-      });
-    }
-    for (std::thread &worker : workers) worker.join();
-    EXPECT(frame == whole && similar == whole_similar);
+    key_on_threads(shot.strips_of(in_strips, 9), [&](Strip strip) {
+      keyer.key_strip_in_window(strip.top, strip.rows, strip.frame, shot.stride, strip.mask, strip.similar,
+                                window, swatches);
+    });
+    EXPECT(in_strips == whole);
   }
 }
 
