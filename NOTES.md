@@ -33,34 +33,46 @@ None.
     One that was moved from works as a copy does. The model is shared, and freed once no keyer has it.
 
 ## Other rules that a user would notice
-- The alpha of the frame, the plate and a swatch is ignored on the way in. Levels are used as they are,
-  with no gamma conversion.
+### Pixels
+- The alpha of the frame, the plate and a swatch is ignored on the way in.
+- The model has two colors for each place, and a pixel may match either. One is the empty set's own pixel.
+  The other, which is what gets subtracted, is the rounded mean of the 5 by 5 pixels around it, leaving out
+  those that aren't within the tolerance of the middle one.
+- A pixel that isn't protected and doesn't match loses its share of the backdrop, and then any tint that's
+  left. With no swatch, its share is its tint over the backdrop's.
+- Just past the tolerance of the nearer of the model's two colors, a pixel counts as mostly backdrop,
+  by 32/255 less for each level. So it fades in over 8 levels, unless its tint gives a larger share.
+- Transparency starts above `spill_share`, and grows twice as fast as the share until it has caught up.
+  Neither `spill_share` nor `similar_share` changes a pixel's premultiplied color.
+- A highlight on glass is made as opaque as it's bright, so no channel is ever above the alpha.
+- Where the empty set isn't green (its tint is under 24), as on a gray floor, a pixel that stands out stays
+  opaque. It loses its tint, or just what's beyond the tint of a swatch that it fits.
+
+### Swatches
+- A *mix* is the swatch's color at any brightness from black to its own, plus any share of the backdrop, or
+  none where the empty set isn't green. A pixel in the rectangle *fits* if the nearest mix is within the
+  tolerance in every channel, unless it's protected or doesn't stand out.
+- A pixel that fits loses that mix's share, and then any tint beyond that of the swatch as it was given,
+  even in a dark fold. Its opacity and mark follow from the share as usual.
+- If several swatches fit, the least share wins, in whole 255ths, and then the most tint.
+- No swatch is ignored as too green where the empty set isn't green.
+
+### Marks and areas
 - Clear glass and a shadow on the wall are reported as too similar, since one frame can't tell them
   from a green product.
-- The mask is all or nothing. A protected pixel keeps its spill, and is never marked as too similar.
-- A product that matches the backdrop within the tolerance vanishes with no report, unless it's
-  protected. Nothing in a frame tells it from the wall.
-- Where the empty set isn't green (its green is less than 24 levels above the larger of red and
-  blue), as on a gray floor, what matches it still vanishes. What clearly differs stays opaque, and
-  loses its green tint, or just what's beyond the tint of a swatch that it fits.
 - A pixel is also too similar if it loses over 32 levels of green that the backdrop's share doesn't
   explain, as a green shoe on a gray floor does. That holds for one that fits a swatch too, though it
   takes a tolerance well above the default for such a pixel to lose so much.
-- Transparency starts above `spill_share`, and grows twice as fast as the share until it has caught up.
-- Just past the tolerance of the nearer of the model's two colors, a pixel counts as mostly backdrop,
-  by 32/255 less for each level. So it fades in over 8 levels, unless its tint gives a larger share.
-- A `similar_share` of 0 marks every unprotected pixel that doesn't match, whatever its color, unless
-  it's outside a window.
-- A highlight on glass is made as opaque as it's bright, so no channel is ever above the alpha.
-- An area is the rectangle around a group of counted tiles that touch, even at a corner, whichever way
-  they count. Areas are in the reading order of each group's first tile.
+- For the report, the frame is cut into tiles of 8 by 8. A tile *counts* if it's more than half marked, or
+  is in a block of 3 by 3 tiles that are each at least a quarter marked. A tile that the frame's edge cuts
+  short is measured by the pixels that it has, and a block needs all nine tiles in the frame.
+- An area is the rectangle around a group of counted tiles that touch, even at a corner, so it may reach
+  a little past a window. Areas are in the reading order of each group's first tile.
 - Soft edges and specks are marked in `similar`, but mostly aren't reported as areas. They can be at a
   sharp corner, in a tile that the frame's right or bottom edge cuts short, or where several run close
   together. An edge that's blurred over more than 4 pixels can be too.
+
+### Refusals
 - A buffer that's longer than its rows is refused, as a short one is. The last row may lack its padding.
-- The tint that a pixel may keep is that of the swatch as it was given, even in a dark fold.
-- Swatches are compared by their shares in whole 255ths. So where two shares round alike, the swatch
-  with more tint wins.
-- A swatch that's ignored as too green raises no error. Its product is keyed as with no swatch.
 - Bad swatches or a bad window are refused even for a strip that has no rows, or that they don't touch.
   So are bad swatches that lie outside the window.

@@ -1,5 +1,6 @@
 #!/bin/sh
-# Builds the library for C++, and runs the C++ tests and the demo. It runs in the package's folder.
+# Builds the library for C++, and runs the C++ tests, the demo and README.md's example. It runs in the
+# package's folder.
 set -eu
 
 stet build --lib c greenscreen.stet -o dist/c
@@ -19,3 +20,10 @@ compile studio
 dist/studio dist/studio.ppm > dist/studio.txt
 grep -qx 'Too similar: 376 by 416 at (1520, 344)' dist/studio.txt  # The unprotected green shirt.
 grep -qx 'Too similar: 376 by 416 at (80, 344)' dist/studio.txt  # The mint shirt that has no swatch.
+
+# README.md shows the example as it is, and what it prints. The argument is a code block's language.
+readme_block() { awk -v start="\`\`\`$1" '/^```/ { is_inside = ($0 == start); next } is_inside' README.md; }
+readme_block cpp | diff - hosts/cpp/example.cpp
+compile example
+dist/example > dist/example.txt
+readme_block text | diff - dist/example.txt
