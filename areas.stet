@@ -291,28 +291,24 @@ fn remove_group(
   tiles[row * columns + column] = false
   while waiting.pop() is some((x, y)) {
     decreases waiting.size + tiles.count(is_set => is_set)
-    invariant not tiles[row * columns + column]
+
+    // The bounds hold every tile that has been cleared.
     invariant is_cleared_within(bounds, old tiles, tiles, columns, rows)
+
+    // They only grow to take in a neighbor, so they never span a gap.
     invariant is_spanned(bounds, old tiles, columns, rows)
-    invariant every tile in waiting { bounds.has(tile.0, tile.1) }
 
     spec work_left = waiting.size + tiles.count(is_set => is_set)
     for near_y in max(y - 1, 0)..min(y + 2, rows) {
       // A tile is cleared as it starts to wait, so only popping one changes the work that's left.
       invariant waiting.size + tiles.count(is_set => is_set) == work_left
-      invariant not tiles[row * columns + column]
-      invariant is_cleared_within(bounds, old tiles, tiles, columns, rows)
-      invariant is_spanned(bounds, old tiles, columns, rows)
       invariant every tile in waiting { bounds.has(tile.0, tile.1) }
-      invariant bounds.has(x, y)
 
       for near_x in max(x - 1, 0)..min(x + 2, columns) {
         // The same holds within a row of neighbors.
         invariant waiting.size + tiles.count(is_set => is_set) == work_left
-        invariant not tiles[row * columns + column]
         invariant is_cleared_within(bounds, old tiles, tiles, columns, rows)
         invariant is_spanned(bounds, old tiles, columns, rows)
-        invariant every tile in waiting { bounds.has(tile.0, tile.1) }
         invariant bounds.has(x, y)
 
         if not tiles[near_y * columns + near_x] { continue }

@@ -52,7 +52,6 @@ pub proof fn gray_is_recovered(
   part_is_close(backdrop.color.red, share, estimate, margin)
   part_is_close(backdrop.color.green, share, estimate, margin)
   part_is_close(backdrop.color.blue, share, estimate, margin)
-  prove margin <= 11
 }
 
 proof fn share_is_close(seen: Pixel, gray: u8, backdrop: Backdrop, share: u8, settings: Settings) {
@@ -65,7 +64,6 @@ proof fn share_is_close(seen: Pixel, gray: u8, backdrop: Backdrop, share: u8, se
 
   prove estimate == pixel.tint_share_of(seen, backdrop.color)
   prove -255 < 255 * tint_of(seen) - tint_of(backdrop.color) * share < 255
-  prove margin_on(backdrop.color) * tint_of(backdrop.color) >= 255
 }
 
 proof fn part_is_close(level: u8, a: Int, b: Int, margin: Int) {

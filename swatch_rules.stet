@@ -41,8 +41,9 @@ pub proof fn a_swatchs_color_is_kept(
       and (settings.similar_share == 0 or not keyed.is_too_similar)
   }
 
-  // Its own swatch fits with no share, so another can only win by having none too, and more tint.
   spec best = best_fit(seen, backdrop.color, settings.tolerance, swatches, x, y)
+
+  // Its own swatch fits with no share, so another can only win by having none too, and more tint.
   prove if is_a_swatch {
     best != no_fit and best.share() == 0 and best.tint() >= tint_of(seen)
   }
